@@ -1,0 +1,15 @@
+# Notes
+
+## Open questions
+- **What is "a loop with no outside owner"?** It's read as companies whose profit rights are all held by one another, so that their equations have no single answer. A loop that the parent wholly owns has an owner outside the loop, and is accepted.
+- **What if a subsidiary holds shares in the parent?** They're treated as treasury shares: what reaches the parent is the parent's, and none of it flows back to that subsidiary's outside shareholders. The report says so when it happens. The other reading, the reciprocal method, would give outsiders a part of the parent's own profit.
+- **What does "keeps the share percentages" keep?** It's read as keeping the old Python code that turns share classes into direct percentages. Only the following of chains is replaced.
+- **How many votes are control?** More than half. Exactly half isn't, and agreements between shareholders aren't known to the program.
+
+## Rules that must always hold
+1. The parent's and the outsiders' portions of each profit add up to that profit exactly.
+2. A stake counts every chain and every trip round a loop, with nothing rounded.
+3. Control comes only from votes held by the parent or by companies that it already controls.
+4. Holdings above one hundred percent are refused.
+5. A loop with no outside owner is refused.
+6. The chains and loops given for a difference are real, and their lines add up to that difference.
