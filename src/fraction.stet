@@ -1,0 +1,103 @@
+// Exact fractions of any size. The claims compare fractions by cross-multiplying them.
+import big { Integer }
+
+// A fraction is kept in lowest terms, so `==` compares values.
+pub type Fraction { numerator: Integer, denominator: Integer }
+  claim @denominator.value() > 0
+
+pub Fraction is Equal
+
+pub spec fn Fraction.top(self) -> Int { @numerator.value() }
+
+pub spec fn Fraction.bottom(self) -> Int {
+  claim result > 0
+
+  @denominator.value()
+}
+
+fn divide_exactly(dividend: Integer, divisor: Integer) -> Integer {
+  claim result.value() * divisor.value() == dividend.value()
+
+  division = dividend.div_rem_floor(divisor) else panic("a common divisor isn't zero")
+  if division.remainder.sign() != 0 { panic("a common divisor leaves no remainder") }
+  division.quotient
+}
+
+fn in_lowest_terms(numerator: Integer, denominator: Integer) -> Fraction {
+  proved require denominator.value() > 0
+  claim result.top() * denominator.value() == numerator.value() * result.bottom()
+
+  common = numerator.magnitude.gcd(denominator.magnitude).to_integer()
+  Fraction {
+    numerator: divide_exactly(numerator, common),
+    denominator: divide_exactly(denominator, common),
+  }
+}
+
+pub fn Fraction.new(numerator: Int, denominator: Int = 1) -> Fraction {
+  require denominator > 0
+  claim result.top() * denominator == numerator * result.bottom()
+
+  in_lowest_terms(Integer.from_int(numerator), Integer.from_int(denominator))
+}
+
+pub fn Fraction.add(self, other: Fraction) -> Fraction {
+  claim result.top() * (@bottom() * other.bottom())
+    == (@top() * other.bottom() + other.top() * @bottom()) * result.bottom()
+
+  in_lowest_terms(
+    @numerator.mul(other.denominator).add(other.numerator.mul(@denominator)),
+    @denominator.mul(other.denominator),
+  )
+}
+
+pub fn Fraction.sub(self, other: Fraction) -> Fraction {
+  claim result.top() * (@bottom() * other.bottom())
+    == (@top() * other.bottom() - other.top() * @bottom()) * result.bottom()
+
+  @add(Fraction { ..other, numerator: other.numerator.neg() })
+}
+
+pub fn Fraction.mul(self, other: Fraction) -> Fraction {
+  claim result.top() * (@bottom() * other.bottom()) == @top() * other.top() * result.bottom()
+
+  in_lowest_terms(@numerator.mul(other.numerator), @denominator.mul(other.denominator))
+}
+
+pub fn Fraction.div(self, divisor: Fraction) -> Fraction {
+  require divisor.sign() > 0
+  claim result.top() * (@bottom() * divisor.top()) == @top() * divisor.bottom() * result.bottom()
+
+  @mul(Fraction { numerator: divisor.denominator, denominator: divisor.numerator })
+}
+
+pub fn Fraction.sign(self) -> Int { @numerator.sign() }
+
+pub fn Fraction.is_zero(self) -> Bool { @numerator.is_zero() }
+
+pub fn Fraction.is_above(self, other: Fraction) -> Bool {
+  claim result == (@top() * other.bottom() > other.top() * @bottom())
+
+  @numerator.mul(other.denominator).compare(other.numerator.mul(@denominator)) > 0
+}
+
+// Whether the fraction is from 0 to 1.
+pub fn Fraction.is_proportion(self) -> Bool {
+  claim result == (0 <= @top() <= @bottom())
+
+  @numerator.compare(Integer.from_int(0)) >= 0 and @numerator.compare(@denominator) <= 0
+}
+
+// The whole number that's nearest to this fraction of `amount`. A tie goes to the even one.
+pub fn Fraction.rounded_part_of(self, amount: Int) -> Integer {
+  claim big.is_rounded_quotient(result.value(), @top() * amount, @bottom(), :half_even)
+
+  @numerator.mul_int(amount).div_rounded(@denominator, :half_even)
+    else panic("a denominator isn't zero")
+}
+
+pub Fraction is Shown {
+  fn text(self) -> Text {
+    if @denominator.to_int() == 1 { "{@numerator}" } else { "{@numerator}/{@denominator}" }
+  }
+}
