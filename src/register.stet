@@ -1,0 +1,100 @@
+// The share register as the accountant wrote it, and the mistakes that show without any solving.
+import json { Json }
+
+pub type Money = Decimal(2)
+pub type Count = Int where it >= 0
+
+pub type Name = Text
+  where not it.is_blank(), "can't be blank",
+    not it.chars.any(c => c.is_unsafe_to_print()), "can't have control characters"
+
+// Outsiders have the shares that aren't in `holders`.
+pub data ShareClass {
+  name: Name = "ordinary",
+  issued: Count,
+  votes_per_share: Count = 1,
+  profit_weight: Count = 1,
+  holders: Map<Name, Count> = Map(),
+}
+
+pub data Company { name: Name, profit: Money, classes: List<ShareClass> }
+pub data Register { parent: Name, companies: List<Company> }
+
+pub Register is Json
+
+pub type Mistake =
+  | listed_twice(company: Text)
+  | unknown_parent(name: Text)
+  | unknown_holder(company: Text, holder: Text)
+  | class_listed_twice(company: Text, class: Text)
+  | overheld(company: Text, class: Text)
+  | no_profit_rights(company: Text)
+  | too_many_rights(company: Text)
+
+pub fn Mistake.message(self) -> Text {
+  match self {
+    :listed_twice(company) => "{company} is listed twice"
+    :unknown_parent(name) => "the parent, {name}, isn't a listed company"
+    :unknown_holder(company, holder) =>
+      "{company}: the holder {holder} isn't a listed company (leave outside shareholders out)"
+    :class_listed_twice(company, class) => "{company}: two classes are named {class}"
+    :overheld(company, class) => "{company}: holdings of its {class} shares are above 100%"
+    :no_profit_rights(company) => "{company}: none of its shares has a right to profit"
+    :too_many_rights(company) =>
+      "{company}: its votes or its profit weights add up to more than {Int.max_value()}"
+  }
+}
+
+fn ShareClass.is_overheld(self) -> Bool {
+  claim result == (@holders.values().sum() > @issued)
+
+  @holders.values().sum(shares => i128(shares)) > @issued
+}
+
+// The total of one right over all of a company's shares.
+fn Company.total_rights(self, per_share: fn(ShareClass) -> Int) -> Int {
+  var total = 0
+  for class in @classes {
+    rights = class.issued.checked_mul(per_share(class)) else fail Mistake.too_many_rights(@name)
+    total = total.checked_add(rights) else fail Mistake.too_many_rights(@name)
+  }
+
+  total
+}
+
+fn Company.check(self, companies: Set<Text>) {
+  claim if succeeds {
+    every class in @classes { class.holders.values().sum() <= class.issued }
+  }
+
+  var class_names = Set<Text>()
+  for class in @classes {
+    if not class_names.add(class.name) { fail Mistake.class_listed_twice(@name, class.name) }
+    if class.is_overheld() { fail Mistake.overheld(@name, class.name) }
+    for holder, _ in class.holders {
+      if not companies.has(holder) { fail Mistake.unknown_holder(@name, holder) }
+    }
+  }
+
+  _ = @total_rights(class => class.votes_per_share)
+  if @total_rights(class => class.profit_weight) == 0 { fail Mistake.no_profit_rights(@name) }
+}
+
+pub fn Register.read(source: [u8]) -> Register {
+  // Holdings above one hundred percent of any class are refused.
+  claim if succeeds {
+    every company in result.companies {
+      every class in company.classes { class.holders.values().sum() <= class.issued }
+    }
+  }
+
+  register = json.decode_strict<Register>(source)
+  var names = Set<Text>()
+  for company in register.companies {
+    if not names.add(company.name) { fail Mistake.listed_twice(company.name) }
+  }
+
+  if not names.has(register.parent) { fail Mistake.unknown_parent(register.parent) }
+  for company in register.companies { company.check(names) }
+  register
+}
