@@ -1,0 +1,1 @@
+# files: legacy/chain_ownership.py

@@ -1,0 +1,16 @@
+// The older Python module, legacy/chain_ownership.py. legacy.py answers the port by calling it.
+import ./register { Count }
+
+pub type Part = Int where it > 0
+
+// `holder` is a company's position in the register.
+pub data Holding { holder: Size, part: Part }
+
+// Each holder has `part / whole` of one right in a company, and outsiders have the rest.
+pub data Percentages { whole: Count, holdings: List<Holding> }
+pub data Rights { profit: Percentages, votes: Percentages }
+
+// Each call takes a checked register as JSON, and answers for its companies in order.
+pub port Legacy {
+  direct_rights(register_json: Str) readonly -> List<Rights>
+}

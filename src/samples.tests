@@ -1,0 +1,60 @@
+// Registers for the other tests.
+import ./register { Company, Money, Register, ShareClass }
+
+// Reads "P; A: P 60, B 20; B: A 70", in which P holds 60 of A's 100 shares, and so on. The first
+// company is the parent, and each makes a profit of 1,000.
+pub fn sample(text: Str) -> Register {
+  companies = text.split(';').map(entry => {
+    (name, holders) = entry.cut(':')
+    var class = ShareClass { issued: 100 }
+    if holders is some(list) {
+      for holding in list.split(',') {
+        (holder, shares) = holding.trim().cut(' ')
+        class.holders[holder] = shares?.to_int() else panic("a holding has a number")
+      }
+    }
+
+    Company { name: name.trim(), profit: 1000, classes: [class] }
+  })
+
+  Register { parent: companies[0].name, companies }
+}
+
+// Generated groups are small, and have few shares, so that loops, ties and wholly held companies
+// are common.
+pub const company_count = 6
+
+pub type Position = Int where 0 <= it < company_count
+pub type Few = Int where 0 <= it <= 3
+
+pub data Terms { extra_shares: Few, special_votes: Few, special_weight: Few, profit: Money }
+pub data Purchase { holder: Position, company: Position, is_special: Bool, extra_shares: Few }
+pub data Sketch { parent: Position, companies: [Terms; company_count], purchases: List<Purchase> }
+
+// Each purchase gets as many of the shares that it asks for as outsiders still have.
+pub fn Sketch.register(self) -> Register {
+  var companies = List<Company>()
+  for position, terms in @companies {
+    special = ShareClass {
+      name: "special",
+      issued: 2,
+      votes_per_share: terms.special_votes,
+      profit_weight: terms.special_weight,
+    }
+
+    ordinary = ShareClass { issued: 2 + terms.extra_shares }
+    companies.push(Company {
+      name: "C{position}",
+      profit: terms.profit,
+      classes: [ordinary, special],
+    })
+  }
+
+  for purchase in @purchases {
+    edit class = companies[purchase.company].classes[if purchase.is_special { 1 } else { 0 }]
+    shares = min(1 + purchase.extra_shares, class.issued - class.holders.values().sum())
+    class.holders.get_or_insert("C{purchase.holder}", 0) += shares
+  }
+
+  Register { parent: "C{@parent}", companies }
+}
