@@ -1,0 +1,26 @@
+// Divides a company's profit between the parent and outside shareholders.
+import ./fraction { Fraction }
+import ./register { Money }
+
+pub data Portions { parent: Money, outside: Money }
+
+// Whether `portion` is within half a cent of `top / bottom` of `profit`.
+spec fn is_nearest_cent(portion: Money, profit: Money, top: Int, bottom: Int) -> Bool {
+  -bottom <= 2 * (portion.units * bottom - top * profit.units) <= bottom
+}
+
+pub fn split(profit: Money, stake: Fraction) -> Portions {
+  require stake.is_proportion()
+  claim result.parent + result.outside == profit
+  claim is_nearest_cent(result.parent, profit, stake.top(), stake.bottom())
+  claim is_nearest_cent(result.outside, profit, stake.bottom() - stake.top(), stake.bottom())
+
+  // Nobody is given a loss out of a profit, or a profit out of a loss.
+  claim if profit >= 0 { result.parent >= 0 and result.outside >= 0 }
+  claim if profit <= 0 { result.parent <= 0 and result.outside <= 0 }
+
+  cents =
+    stake.rounded_part_of(profit.units).to_int() else panic("a part is no more than the whole")
+  parent = Money.units(cents)
+  Portions { parent, outside: profit - parent }
+}
