@@ -34,6 +34,12 @@ fn in_lowest_terms(numerator: Integer, denominator: Integer) -> Fraction {
   }
 }
 
+pub fn Fraction.of_integers(numerator: Integer, denominator: Integer) -> Fraction {
+  require denominator.sign() > 0
+
+  in_lowest_terms(numerator, denominator)
+}
+
 pub fn Fraction.new(numerator: Int, denominator: Int = 1) -> Fraction {
   require denominator > 0
   claim result.top() * denominator == numerator * result.bottom()

@@ -1,7 +1,9 @@
 """The Python side of legacy.stet, which turns the older module's answers into records."""
 
+from decimal import Decimal
+
 import chain_ownership
-from stet import Holding, Percentages, Rights
+from stet import Estimate, Estimates, Holding, Percentages, Rights
 
 
 def direct_rights(register_json):
@@ -19,3 +21,15 @@ def direct_rights(register_json):
         )
         for company in companies
     ]
+
+
+def estimates(register_json):
+    register = chain_ownership.read_register(register_json)
+    stakes = chain_ownership.chain_stakes(register)
+
+    def record(company):
+        stake = stakes[company["name"]]
+        cents = chain_ownership.outside_cents(company, stake)
+        return Estimate(stake.numerator, stake.denominator, Decimal(cents).scaleb(-2))
+
+    return Estimates(chain_ownership.MAX_STEPS, [record(each) for each in register["companies"]])
