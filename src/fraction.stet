@@ -102,6 +102,12 @@ pub fn Fraction.rounded_part_of(self, amount: Int) -> Integer {
     else panic("a denominator isn't zero")
 }
 
+pub fn Fraction.roughly(self) -> F64 {
+  require @is_proportion()
+
+  @numerator.divide_to_float(@denominator) else panic("a proportion fits in a float")
+}
+
 pub Fraction is Shown {
   fn text(self) -> Text {
     if @denominator.to_int() == 1 { "{@numerator}" } else { "{@numerator}/{@denominator}" }

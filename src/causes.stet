@@ -1,0 +1,108 @@
+// Finds the chains and loops that the older module missed.
+//
+// Follow a company's holders upward, then theirs, and so on. Every such trail either reaches the
+// parent or meets a company for the second time. Each finished trail carries the product of its
+// shares times the exact stake in the company at its top, and together they carry the whole stake.
+// The older module counted just the short ones that reach the parent, so the rest are the
+// difference.
+import ./fraction { Fraction }
+import ./group { Group }
+import ./legacy { Holding }
+
+// In each list, a company holds shares in the next one.
+pub type Route =
+  | chain(List<Int>)                             // from the parent, in too many steps
+  | circuit(ring: List<Int>, onward: List<Int>)  // `ring` ends where it begins
+  | others                                       // all that weren't named
+
+pub data Cause { route: Route, stake: Fraction }
+
+// A company's holder, that one's holder, and so on. The floats only decide the order of the search.
+type Trail {
+  bottom: Int,
+  holdings: List<Holding> = [],
+  rough_share: F64 = 1.0,
+  rough_stake: F64 = 0.0,
+}
+
+fn Trail.top(self) -> Int {
+  if @holdings.last() is some(last) { last.holder } else { @bottom }
+}
+
+fn Trail.downward(self) -> List<Int> {
+  @holdings.map(holding => Int(holding.holder)).reversed() + [@bottom]
+}
+
+// Returns none if the trail isn't finished.
+fn Trail.route(self, parent: Int) -> Route? {
+  companies = @downward()
+  if @top() == parent { return :chain(companies) }
+  ring_size = 2 + try companies[1..].find(@top())
+  :circuit(ring: companies[..ring_size], onward: companies[ring_size..])
+}
+
+fn Trail.exact_share(self, group: Group) -> Fraction {
+  var share = Fraction(1), held = @bottom
+  for holding in @holdings {
+    share = share.mul(Fraction(holding.part, group.rights[held].profit.whole))
+    held = holding.holder
+  }
+
+  share
+}
+
+// The trails that are one step longer, leaving out holders in which the parent has no stake.
+fn Trail.extensions(self, group: Group, stakes: [Fraction]) -> List<Trail> {
+  profit = group.rights[@top()].profit
+  profit.holdings.filter(holding => not stakes[holding.holder].is_zero()).map(holding => {
+    rough_share = @rough_share * F64(holding.part) / F64(profit.whole)
+    rough_stake = rough_share * stakes[holding.holder].roughly()
+    Trail { bottom: @bottom, holdings: @holdings + [holding], rough_share, rough_stake }
+  })
+}
+
+fn carries_more(a: Trail, b: Trail) -> Bool { a.rough_stake > b.rough_stake }
+
+// Finishes the waiting trail that carries most, by its largest holder at each step. The other
+// holders wait their turn. A strict largest-first search could take exponential time to finish one.
+fn finish_one(edit waiting: Heap<Trail>, group: Group, stakes: [Fraction]) -> Cause {
+  var trail = waiting.pop(carries_more) else panic("chains and loops explain the whole difference")
+  loop {
+    if trail.route(group.parent) is some(route) {
+      return Cause { route, stake: trail.exact_share(group).mul(stakes[trail.top()]) }
+    }
+
+    var longer = trail.extensions(group, stakes)
+    largest =
+      longer.find_max_by(each => each.rough_stake) else panic("a stake comes through a holder")
+    trail = longer.remove(largest)
+    for other in take longer { waiting.push(other, carries_more) }
+  }
+}
+
+pub data Limits { old_max_steps: Size, max_named: Int }
+
+// Causes that add up to the exact stake in `company` less `old_stake`. There can be exponentially
+// many, so those beyond `max_named` are given as one.
+pub fn find(
+  group: Group,
+  stakes: [Fraction],
+  company: Int,
+  old_stake: Fraction,
+  limits: Limits,
+) -> List<Cause> {
+  var causes = List<Cause>(), unexplained = stakes[company].sub(old_stake)
+  var waiting = Heap.of([Trail { bottom: company }], carries_more)
+  while unexplained.sign() > 0 and causes.size < limits.max_named {
+    cause = finish_one(edit waiting, group, stakes)
+    was_counted = cause.route is :chain(companies) and companies.size - 1 <= limits.old_max_steps
+    if was_counted { continue }
+    unexplained = unexplained.sub(cause.stake)
+    causes.push(cause)
+  }
+
+  if unexplained.sign() < 0 { panic("the older module counts only its short chains") }
+  causes.sort_with((a, b) => a.stake.is_above(b.stake))
+  if not unexplained.is_zero() { causes.push(Cause { route: :others, stake: unexplained }) }
+  causes
+}
