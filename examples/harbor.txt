@@ -19,3 +19,14 @@ Profit of the companies that it doesn't control
 Company     Profit     Parent  Outsiders  Old outsiders  Change
 Ferries  40,000.00  24,000.00  16,000.00      16,000.00    0.00
 Total    40,000.00  24,000.00  16,000.00      16,000.00    0.00
+
+What the old 3-step calculation missed, in stake and in outsiders' profit
+Mills
+  +13.0233%  -28,000.00  loop Mills > Foods > Mills
+Foods
+  +9.1163%  -7,840.00  loop Foods > Mills > Foods
+Shops
+  +3.6465%  +437.60  loop Foods > Mills > Foods, then Shops
+Kiosks
+  +16.8000%  -1,512.00  chain Harbor > Mills > Foods > Shops > Kiosks
+   +2.7349%    -246.14  loop Foods > Mills > Foods, then Shops > Kiosks

@@ -1,5 +1,6 @@
 // Sets the exact figures for each company beside the older module's.
 import json
+import ./causes { Cause, Route }
 import ./control
 import ./fraction { Fraction }
 import ./group { Group }
@@ -7,6 +8,9 @@ import ./legacy { Legacy }
 import ./ownership
 import ./profit { Portions }
 import ./register { Money, Register }
+
+// What one route adds to the parent's stake, and how that changes the outsiders' profit.
+pub data Adjustment { route: Route, stake: Fraction, outside_cents: i128 }
 
 pub data Figures {
   name: Text,
@@ -18,6 +22,7 @@ pub data Figures {
   profit: Money,
   portions: Portions,
   old_outside_profit: Money,
+  causes: List<Cause>,
 }
 
 pub data Comparison {
@@ -27,7 +32,23 @@ pub data Comparison {
   companies: List<Figures>,
 }
 
-pub fn compare(register: Register) -> Comparison {
+// Adds the causes to the old stake one at a time, and rounds the profit at each running total. So
+// the cents add up to the change in the outsiders' profit, which they wouldn't if each was rounded.
+pub fn Figures.adjustments(self) -> List<Adjustment> {
+  var adjustments = List<Adjustment>(), stake = @old_stake, before = @old_outside_profit
+  for cause in @causes {
+    stake = stake.add(cause.stake)
+    after = profit.split(@profit, stake).outside
+    outside_cents = i128(after.units) - before.units
+    adjustments.push(Adjustment { route: cause.route, stake: cause.stake, outside_cents })
+    before = after
+  }
+
+  adjustments
+}
+
+// `max_named` is how many chains and loops to name for each company.
+pub fn compare(register: Register, max_named: Int) -> Comparison {
   claim if succeeds {
     result.companies.size == register.companies.size and every at, figures in result.companies {
       figures.portions.parent + figures.portions.outside == register.companies[at].profit
@@ -38,9 +59,11 @@ pub fn compare(register: Register) -> Comparison {
   stakes = ownership.solve(group)
   controlled = control.find_controlled(group)
   estimates = Legacy.estimates(json.encode(register))
+  limits = causes.Limits { old_max_steps: estimates.max_steps, max_named }
   var companies = List<Figures>()
   for at, company in register.companies {
     estimate = estimates.companies[at]
+    old_stake = Fraction.of_integers(estimate.numerator, estimate.denominator)
     votes = group.rights[at].votes
     companies.push(Figures {
       name: company.name,
@@ -48,10 +71,11 @@ pub fn compare(register: Register) -> Comparison {
       commanded_votes: control.commanded_votes(controlled, votes),
       total_votes: votes.whole,
       stake: stakes[at],
-      old_stake: Fraction.of_integers(estimate.numerator, estimate.denominator),
+      old_stake,
       profit: company.profit,
       portions: profit.split(company.profit, stakes[at]),
       old_outside_profit: estimate.outside_profit,
+      causes: causes.find(group, stakes, at, old_stake, limits),
     })
   }
 

@@ -1,4 +1,4 @@
-// crosshold REGISTER
+// crosshold [--causes N] REGISTER
 import cli
 import io
 import json
@@ -8,10 +8,13 @@ import ./group { ClosedLoop }
 import ./register { Mistake, Register }
 import ./report
 
+type Positive = Int where it >= 1
+
 // Works out exactly how much of each company a parent owns, and compares that with the older
 // calculation, which follows chains for only a few steps.
 data Options {
-  register: cli.File,  // a JSON file of the companies and their share classes
+  register: cli.File,     // a JSON file of the companies and their share classes
+  causes: Positive = 10,  // name at most N chains and loops for each company
 }
 
 Options is cli.Cli { register as "REGISTER" }
@@ -27,7 +30,7 @@ fn complain(exit_code: u8, message: Str) -> u8 {
 fn main() -> u8 {
   options = cli.read<Options>("crosshold") catch e { return cli.report(e) }
   source = io.read(options.register.path()) catch e { return complain(unreadable, "{e}") }
-  compared = comparison.compare(Register.read(source)) catch e {
+  compared = comparison.compare(Register.read(source), options.causes) catch e {
     return complain(refused, match e {
       json.Error(malformed) => "{malformed}"
       Mistake(mistake) => mistake.message()

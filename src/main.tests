@@ -39,6 +39,19 @@ test "the report says how shares in the parent are treated" {
   expect main() == 0 and Stdout.out.contains("Shares in the parent held by A change no stake")
 }
 
+test "causes beyond the number asked for share one line" {
+  Fs.files["in"] = harbor
+  Env.arguments = ["--causes", "1", "in"]
+  expect main() == 0
+  expect Stdout.out.ends_with("+2.7349%    -246.14  other chains and loops (--causes names more)\n")
+}
+
+test "the report says when the two calculations agree" {
+  Fs.files["in"] = json.encode(sample(each("P", "P; A: P 80; B: A 50"))).into_bytes()
+  Env.arguments = ["in"]
+  expect main() == 0 and Stdout.out.ends_with("\nThe old calculation missed nothing.\n")
+}
+
 test "the largest profits cross to Python and back, and their total is exact" {
   var register = sample("P; A: P 1; B")
   for edit company in register.companies { company.profit = Money.units(Int.max_value()) }

@@ -1,6 +1,7 @@
 // Writes a comparison as text.
 import big { Integer }
 import unicode
+import ./causes { Route }
 import ./comparison { Comparison, Figures }
 import ./fraction { Fraction }
 import ./register { Money }
@@ -27,6 +28,10 @@ fn amount(cents: Integer) -> Text {
 
 fn amount_change(cents: Integer) -> Text { "{sign_mark(cents.sign())}{unsigned_decimal(cents, 2)}" }
 
+fn names(comparison: Comparison, companies: [Int], separator: Str = " > ") -> Text {
+  companies.map(company => comparison.companies[company].name).join(separator)
+}
+
 fn stakes_section(comparison: Comparison) -> Text {
   var rows: List<List<Text>> = [
     ["Company", "Controlled", "Group's votes", "Old stake", "New stake", "Change", "Exactly"],
@@ -51,8 +56,8 @@ fn stakes_section(comparison: Comparison) -> Text {
 
 fn treasury_note(comparison: Comparison) -> Text {
   if comparison.holders_of_parent.is_empty() { return "" }
-  names = comparison.holders_of_parent.map(holder => comparison.companies[holder].name).join(", ")
-  "Shares in the parent held by {names} change no stake: what reaches the parent stays there.\n"
+  holders = names(comparison, comparison.holders_of_parent, ", ")
+  "Shares in the parent held by {holders} change no stake: what reaches the parent stays there.\n"
 }
 
 // A total may be too large for Money.
@@ -83,10 +88,41 @@ fn profit_section(title: Str, companies: [Figures]) -> Text {
   "\n{title}\n{unicode.format_table(rows, [:left, :right, :right, :right, :right, :right])}"
 }
 
+fn describe(comparison: Comparison, route: Route) -> Text {
+  match route {
+    :chain(companies) => "chain {names(comparison, companies)}"
+    :circuit(ring, onward) if onward.is_empty() => "loop {names(comparison, ring)}"
+    :circuit(ring, onward) => "loop {names(comparison, ring)}, then {names(comparison, onward)}"
+    :others => "other chains and loops (--causes names more)"
+  }
+}
+
+fn explanation(comparison: Comparison, company: Figures) -> Text {
+  var rows = List<List<Text>>()
+  for adjustment in company.adjustments() {
+    rows.push([
+      "",
+      percent_change(adjustment.stake),
+      amount_change(Integer.from_i128(adjustment.outside_cents)),
+      describe(comparison, adjustment.route),
+    ])
+  }
+
+  "{company.name}\n{unicode.format_table(rows, [:left, :right, :right])}"
+}
+
+fn causes_section(comparison: Comparison) -> Text {
+  changed = comparison.companies.filter(company => company.stake != company.old_stake)
+  if changed.is_empty() { return "\nThe old calculation missed nothing.\n" }
+  "\nWhat the old {comparison.old_max_steps}-step calculation missed, in stake and in outsiders' profit\n"
+    + changed.map(company => explanation(comparison, company)).join("")
+}
+
 pub fn write(comparison: Comparison) -> Text {
   controlled = comparison.companies.filter(company => company.is_controlled)
   others = comparison.companies.filter(company => not company.is_controlled)
   stakes_section(comparison)
     + profit_section("Profit of the parent and the companies that it controls", controlled)
     + profit_section("Profit of the companies that it doesn't control", others)
+    + causes_section(comparison)
 }
