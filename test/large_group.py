@@ -1,0 +1,51 @@
+#!/usr/bin/env python3
+"""Runs the built program on large groups, and checks what it prints with Python's own fractions."""
+
+import json
+import os
+import random
+import subprocess
+from fractions import Fraction
+from pathlib import Path
+
+rng = random.Random(1)
+
+
+def company(number, holders):
+    issued = rng.randrange(10**6, 10**7)
+    most = issued // max(len(holders), 1)
+    held = {f"C{holder}": rng.randrange(most // 2, most) for holder in holders}
+    profit = rng.randrange(-10**8, 10**9)
+    return {"name": f"C{number}", "profit": profit, "classes": [{"issued": issued, "holders": held}]}
+
+
+def rows(section):
+    """A table's cells, by the first one in each row."""
+    return {cells[0]: cells[1:] for cells in map(str.split, section.splitlines()[2:])}
+
+
+def check(size, holders_of):
+    companies = [company(0, [])] + [company(n, holders_of(n)) for n in range(1, size)]
+    Path("group.json").write_text(json.dumps({"parent": "C0", "companies": companies}))
+    report = subprocess.check_output([os.environ["PROGRAM"], "group.json"], text=True)
+    stake_table, *profit_tables, explanations = report.split("\n\n")
+    stake_rows = rows(stake_table)
+    stakes = {"C0": Fraction(1)} | {name: Fraction(cells[-1]) for name, cells in stake_rows.items()}
+    profits = {name: cells for table in profit_tables for name, cells in rows(table).items()}
+
+    for each in companies[1:]:
+        name, [shares] = each["name"], each["classes"]
+        owned = sum(stakes[holder] * held for holder, held in shares["holders"].items())
+        assert stakes[name] == owned / shares["issued"], name
+        profit, parent, outside = (Fraction(cell.replace(",", "")) for cell in profits[name][:3])
+        assert parent + outside == profit == each["profit"], name
+        assert parent == round(profit * stakes[name], 2), name
+
+    changed = [name for name, cells in stake_rows.items() if cells[-2].startswith("+")]
+    explained = [line for line in explanations.splitlines()[1:] if not line.startswith(" ")]
+    assert changed and explained == changed
+
+
+# A tree in which every fifth company has a second holder, and a group where all hold all.
+check(3000, lambda n: [rng.randrange(n)] + ([rng.randrange(3000)] if n % 5 == 0 else []))
+check(30, lambda _: range(30))
