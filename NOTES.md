@@ -13,3 +13,11 @@
 4. Holdings above one hundred percent are refused.
 5. A loop with no outside owner is refused.
 6. The chains and loops given for a difference are real, and their lines add up to that difference.
+
+## Other rules
+- Names are compared exactly as they're spelled. One that's blank or has a control character is refused, and so is a second company, or a second class of one company, with the same name.
+- An unknown or repeated field in the register is refused, so that a misspelling can't change a stake.
+- A company is refused if none of its shares has a right to profit. One with no votes is accepted, and nobody controls it.
+- A company's total votes, its total profit weight and its profit in cents each have to fit in a signed 64-bit number. Stakes and totals have no limit.
+- Percentages are rounded to four places for display, so those of the causes may not add up in the last place. A change that's too small to show keeps its sign, as in +0.0000%.
+- Each cause's effect on profit is rounded on the running total, so the cents add up, and two equal causes can differ by a cent.
