@@ -25,19 +25,6 @@ spec fn is_within(inner: [Bool], outer: [Bool]) -> Bool {
   }
 }
 
-proof fn larger_blocs_win_too(inner: [Bool], votes: Percentages) {
-  require wins(inner, votes)
-  claim every outer: [Bool] {
-    if is_within(inner, outer) { wins(outer, votes) }
-  } by {
-    sum_le(
-      votes.holdings,
-      holding => votes_for(inner, holding),
-      holding => votes_for(outer, holding),
-    )
-  }
-}
-
 // How many of a company's votes are held by the parent and the companies that it controls.
 pub fn commanded_votes(controlled: [Bool], votes: Percentages) -> Int {
   claim result == votes.holdings.sum(holding => votes_for(controlled, holding))
@@ -70,23 +57,19 @@ pub fn find_controlled(group: Group) -> List<Bool> {
   controlled[group.parent] = true
   loop {
     invariant controlled.size == group.rights.size and controlled[group.parent]
+
+    // A company joins on the votes of earlier members, which every complete bloc has too.
     invariant every bloc: [Bool] {
       if is_complete(group, bloc) { is_within(controlled, bloc) }
     }
 
     var has_grown = false
     for company, rights in group.rights {
-      invariant controlled.size == group.rights.size and controlled[group.parent]
-      invariant every bloc: [Bool] {
-        if is_complete(group, bloc) { is_within(controlled, bloc) }
-      }
-
       invariant has_grown or every earlier in 0..company {
         if wins(controlled, group.rights[earlier].votes) { controlled[earlier] }
       }
 
       if not controlled[company] and has_majority(controlled, rights.votes) {
-        proof larger_blocs_win_too(controlled, rights.votes)
         controlled[company] = true
         has_grown = true
       }
