@@ -40,7 +40,7 @@ Building needs Python 3.11 or later and a C compiler. Keep the folder main.forei
 
   A tangled group has too many routes to list, so ten are named for each company, or N with `--causes N`, and the rest share a line. The search follows large holdings first, but may leave out a route that's larger than one it names.
 
-A group of 10,000 companies with scattered cross holdings takes about 10 seconds. Time grows steeply with the number of companies in one tangle of loops: 200 take about 3 seconds.
+A random group of 10,000 companies with scattered cross holdings took 10 seconds, and one of 30,000 took over two minutes. Time grows steeply as loops tangle together: with three random holders each, 200 companies took 3 seconds, and 350 took 23.
 
 ## What's proved, checked and tested
 **Proved,** for every input:
