@@ -29,7 +29,25 @@ pub type Few = Int where 0 <= it <= 3
 
 pub data Terms { extra_shares: Few, special_votes: Few, special_weight: Few, profit: Money }
 pub data Purchase { holder: Position, company: Position, is_special: Bool, extra_shares: Few }
-pub data Sketch { parent: Position, companies: [Terms; company_count], purchases: List<Purchase> }
+
+// Scattered purchases hardly ever make a chain that's too long for the older module. So a sketch
+// may begin with one that runs from the parent through every company.
+pub data Sketch {
+  parent: Position,
+  companies: [Terms; company_count],
+  has_long_chain: Bool,
+  purchases: List<Purchase>,
+}
+
+fn Sketch.long_chain(self) -> List<Purchase> {
+  if not @has_long_chain { return [] }
+  List.filled_by(company_count - 1, step => Purchase {
+    holder: (@parent + step) % company_count,
+    company: (@parent + step + 1) % company_count,
+    is_special: false,
+    extra_shares: @companies[step].extra_shares,
+  })
+}
 
 // Each purchase gets as many of the shares that it asks for as outsiders still have.
 pub fn Sketch.register(self) -> Register {
@@ -50,7 +68,7 @@ pub fn Sketch.register(self) -> Register {
     })
   }
 
-  for purchase in @purchases {
+  for purchase in @long_chain() + @purchases {
     edit class = companies[purchase.company].classes[if purchase.is_special { 1 } else { 0 }]
     shares = min(1 + purchase.extra_shares, class.issued - class.holders.values().sum())
     class.holders.get_or_insert("C{purchase.holder}", 0) += shares
