@@ -1,6 +1,6 @@
 import ./legacy { Holding }
 import ./register { ShareClass }
-import ./samples { Sketch, company_count, sample }
+import ./samples { Sketch, has_set_with_no_outside_owner, sample }
 
 test "the older module gives the percentages, and a company's own shares have no votes" {
   rights = Group.of(sample("P; A: P 48, A 10")).rights[1]
@@ -27,27 +27,6 @@ test "an outsider who has only votes doesn't own a loop" {
   var register = sample("P; A: B 100; B: A 100")
   register.companies[1].classes.push(ShareClass { name: "golden", issued: 1, profit_weight: 0 })
   expect Group.of(register) fails ClosedLoop { .. }
-}
-
-// Tries every set of companies, straight from their share classes.
-fn has_set_with_no_outside_owner(register: Register) -> Bool {
-  for bits in 1..(1 << company_count) {
-    var members = List<Text>()
-    for at, company in register.companies {
-      if ((bits >> at) & 1) == 1 { members.push(company.name) }
-    }
-
-    is_closed = register.companies.filter(company => members.has(company.name)).all(company => {
-      company.classes.all(class => {
-        class.profit_weight == 0
-          or members.sum(name => class.holders.get(name) else 0) == class.issued
-      })
-    })
-
-    if is_closed { return true }
-  }
-
-  false
 }
 
 test "a group is refused exactly when some of its companies have no outside owner" (

@@ -1,7 +1,8 @@
 // These tests run the real main, and the real Python module, on a simulated disk.
 import system { FakeDisk, FakeEnv, FakeLog, FakeStdout }
+import ./model { Model, Row }
 import ./register { Money }
-import ./samples { sample }
+import ./samples { Sketch, has_set_with_no_outside_owner, sample }
 
 const harbor: [u8] = embed "../examples/harbor.json"
 const harbor_report: [u8] = embed "../examples/harbor.txt"
@@ -71,4 +72,33 @@ test "a damaged register gets either a report or a reason" (position: u16, new_b
   Env.arguments = ["in"]
   outcome = (main(), Stdout.out.is_empty(), Log.lines.size)
   expect outcome == (0, false, 0) or outcome == (1, true, 1)
+}
+
+// Runs the command, and cuts its report into sections, lines and cells.
+fn sections_for(register: Register, max_named: Int = 10) -> List<List<Row>> {
+  Fs.files["in"] = json.encode(register).into_bytes()
+  Env.arguments = ["--causes", "{max_named}", "in"]
+  expect main() == 0 and Log.lines.is_empty()
+  Stdout.out.utf8_lossy().split_text("\n\n").map(section => section.lines().map(line => {
+    line.split_text("  ").filter(cell => not cell.is_blank()).map(cell => "{cell.trim()}")
+  }))
+}
+
+test "a report is about the parent, wherever that's listed" {
+  var register = sample("A: P 50; B: P 51, A 49; P: B 10")
+  register.parent = "P"
+  expect sections_for(register)[0] == [
+    ["Stakes of P"],
+    ["Company", "Controlled", "Group's votes", "Old stake", "New stake", "Change", "Exactly"],
+    ["A", "no", "50 of 100", "50.0000%", "50.0000%", "0.0000%", "1/2"],
+    ["B", "yes", "51 of 100", "75.5000%", "75.5000%", "0.0000%", "151/200"],
+    ["Shares in the parent held by B change no stake: what reaches the parent stays there."],
+  ]
+}
+
+test "every figure in the tables matches a slow model's" (sketch: Sketch) {
+  register = sketch.register()
+  if has_set_with_no_outside_owner(register) { return }  // group.tests checks that it's refused.
+  sections = sections_for(register)
+  expect sections[..sections.size - 1] == Model.of(register).tables()
 }

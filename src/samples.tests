@@ -76,3 +76,24 @@ pub fn Sketch.register(self) -> Register {
 
   Register { parent: "C{@parent}", companies }
 }
+
+// Tries every set of companies, straight from their share classes.
+pub fn has_set_with_no_outside_owner(register: Register) -> Bool {
+  for bits in 1..(1 << company_count) {
+    var members = List<Text>()
+    for at, company in register.companies {
+      if ((bits >> at) & 1) == 1 { members.push(company.name) }
+    }
+
+    is_closed = register.companies.filter(company => members.has(company.name)).all(company => {
+      company.classes.all(class => {
+        class.profit_weight == 0
+          or members.sum(name => class.holders.get(name) else 0) == class.issued
+      })
+    })
+
+    if is_closed { return true }
+  }
+
+  false
+}
