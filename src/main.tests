@@ -1,8 +1,9 @@
 // These tests run the real main, and the real Python module, on a simulated disk.
 import system { FakeDisk, FakeEnv, FakeLog, FakeStdout }
-import ./model { Model, Row }
+import ./fraction { Fraction }
+import ./model { Missed, Model, Row }
 import ./register { Money }
-import ./samples { Sketch, has_set_with_no_outside_owner, sample }
+import ./samples { Few, Sketch, has_set_with_no_outside_owner, sample }
 
 const harbor: [u8] = embed "../examples/harbor.json"
 const harbor_report: [u8] = embed "../examples/harbor.txt"
@@ -101,4 +102,45 @@ test "every figure in the tables matches a slow model's" (sketch: Sketch) {
   if has_set_with_no_outside_owner(register) { return }  // group.tests checks that it's refused.
   sections = sections_for(register)
   expect sections[..sections.size - 1] == Model.of(register).tables()
+}
+
+// The report may name any of the missed routes, so this takes its choice from `lines`. They have to
+// be different ones, with the largest first, and the rest have to share a line.
+fn chosen_causes(missed: [Missed], lines: [Row], max_named: Int) -> List<Missed> {
+  var unnamed = copy missed, causes = List<Missed>()
+  for line in lines[..min(missed.size, max_named)] {
+    at = unnamed.find_where(cause => cause.route == line[2]) else panic("a named route was missed")
+    cause = unnamed.remove(at)
+    expect causes.all(earlier => not cause.stake.is_above(earlier.stake))
+    causes.push(cause)
+  }
+
+  if unnamed.is_empty() { return causes }
+  var stake = Fraction(0)
+  for cause in unnamed { stake = stake.add(cause.stake) }
+  causes + [Missed { route: "other chains and loops (--causes names more)", stake }]
+}
+
+test "the causes' lines match a slow model's list of every route" (sketch: Sketch, limit: Few) {
+  register = sketch.register()
+  if has_set_with_no_outside_owner(register) { return }  // group.tests checks that it's refused.
+  max_named = if limit == 0 { Int.max_value() } else { limit }
+  sections = sections_for(register, max_named)
+  printed = sections[sections.size - 1]
+  model = Model.of(register)
+  var expected: List<Row> = [
+    ["What the old 3-step calculation missed, in stake and in outsiders' profit"],
+  ]
+  for company in 0..register.companies.size {
+    missed = model.missed(company)
+    if missed.is_empty() { continue }
+    causes = chosen_causes(missed, printed[expected.size + 1..], max_named)
+    expected.append(model.explanation(company, causes))
+  }
+
+  if expected.size == 1 {
+    expect printed == [["The old calculation missed nothing."]]
+  } else {
+    expect printed == expected
+  }
 }

@@ -217,3 +217,45 @@ pub fn Model.tables(self) -> List<List<Row>> {
 
   tables
 }
+
+// A route as the report words it, and the stake that it carries.
+pub data Missed { route: Text, stake: Fraction }
+
+fn Model.names(self, path: [Int]) -> Text { path.map(company => @name(company)).join(" > ") }
+
+// Every chain and loop into a company that the old calculation leaves out.
+pub fn Model.missed(self, company: Int) -> List<Missed> {
+  var missed = List<Missed>()
+  for path in @profit.paths_into([company], @parent) {
+    if path[0] == @parent {
+      if path.size - 1 > old_max_steps {
+        missed.push(Missed { route: "chain {@names(path)}", stake: @profit.share_along(path) })
+      }
+
+      continue
+    }
+
+    for at, holder in path {
+      stake = @stakes[holder].mul(@profit.share_along([holder] + path))
+      if stake.is_zero() { continue }
+      onward = if at + 1 < path.size { ", then {@names(path[at + 1..])}" } else { "" }
+      missed.push(Missed { route: "loop {@names([holder] + path[..at + 1])}{onward}", stake })
+    }
+  }
+
+  missed
+}
+
+// A company's lines, if these causes are given in this order.
+pub fn Model.explanation(self, company: Int, causes: [Missed]) -> List<Row> {
+  var rows: List<Row> = [[@name(company)]], stake = @old_stake(company)
+  for cause in causes {
+    before = @outside_cents(company, stake)
+    stake = stake.add(cause.stake)
+    change = @outside_cents(company, stake) - before
+    rows.push(["+{percent(cause.stake)}", amount_change(change), cause.route])
+  }
+
+  expect causes.size > 0 and stake == @stakes[company]
+  rows
+}
