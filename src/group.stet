@@ -3,6 +3,7 @@
 import graph
 import json
 import ./legacy { Legacy, Percentages, Rights }
+import ./percentages
 import ./register { Register }
 
 pub type Group { pub readonly parent: Size, pub readonly rights: List<Rights> }
@@ -17,18 +18,28 @@ pub data ClosedLoop { companies: List<Text> }
 
 pub fn ClosedLoop.message(self) -> Text { "a loop has no outside owner: {@companies.join(", ")}" }
 
-spec fn held(percentages: Percentages) -> Int { percentages.holdings.sum(holding => holding.part) }
+spec fn held(right: Percentages) -> Int { right.holdings.sum(holding => holding.part) }
 
-fn outside_part(percentages: Percentages) -> Int {
-  claim result == percentages.whole - held(percentages)
+fn outside_part(right: Percentages) -> Int {
+  claim result == right.whole - held(right)
 
-  percentages.whole - percentages.holdings.sum(holding => holding.part)
+  right.whole - right.holdings.sum(holding => holding.part)
+}
+
+// Whether this group has the register's parent, and the percentages that its share classes give.
+pub spec fn Group.describes(self, register: Register) -> Bool {
+  percentages.describe(@rights, register) and register.companies[@parent].name == register.parent
 }
 
 // Takes a register that has passed `Register.read`'s checks.
 pub fn Group.of(register: Register) -> Group {
+  claim if succeeds { result.describes(register) }
+
   rights = Legacy.direct_rights(json.encode(register))
-  if rights.size != register.companies.size { panic("the older module answers for each company") }
+  if not percentages.are_right(rights, register) {
+    panic("the older module's percentages are those of the share classes")
+  }
+
   for company in rights {
     if outside_part(company.profit) < 0 or outside_part(company.votes) < 0 {
       panic("the older module's percentages add up to at most 100")

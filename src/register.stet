@@ -88,6 +88,13 @@ pub fn Register.read(source: [u8]) -> Register {
     }
   }
 
+  // A name means one company.
+  claim if succeeds {
+    every later, company in result.companies {
+      every earlier in 0..later { result.companies[earlier].name != company.name }
+    }
+  }
+
   register = json.decode_strict<Register>(source)
   var names = Set<Text>()
   for company in register.companies {
