@@ -2,7 +2,7 @@
 // position in the register.
 import graph
 import json
-import ./legacy { Legacy, Percentages, Rights }
+import ./legacy { Holding, Legacy, Percentages, Rights }
 import ./percentages
 import ./register { Register }
 
@@ -12,6 +12,11 @@ pub type Group { pub readonly parent: Size, pub readonly rights: List<Rights> }
   claim every company in @rights {
     held(company.profit) <= company.profit.whole and held(company.votes) <= company.votes.whole
   }
+  claim every company in @rights {
+    every holding in company.profit.holdings { holding.holder < @rights.size }
+  }
+  // Nor from a loop with no outside owner.
+  claim not has_closed_set(@rights)
 
 // Companies whose profit rights are all held by one another.
 pub data ClosedLoop { companies: List<Text> }
@@ -19,6 +24,75 @@ pub data ClosedLoop { companies: List<Text> }
 pub fn ClosedLoop.message(self) -> Text { "a loop has no outside owner: {@companies.join(", ")}" }
 
 spec fn held(right: Percentages) -> Int { right.holdings.sum(holding => holding.part) }
+
+// A set of companies is given as a flag for each company.
+pub spec fn held_by(members: [Bool], holdings: [Holding]) -> Int {
+  holdings.sum(holding => {
+    if holding.holder < members.size and members[holding.holder] { holding.part } else { 0 }
+  })
+}
+
+// Whether all of each member's profit rights are held by members.
+pub spec fn is_closed_set(rights: [Rights], members: [Bool]) -> Bool {
+  members.size == rights.size and every company in 0..members.size {
+    if members[company] {
+      held_by(members, rights[company].profit.holdings) >= rights[company].profit.whole
+    }
+  }
+}
+
+pub spec fn has_closed_set(rights: [Rights]) -> Bool {
+  any members: [Bool] { members.has(true) and is_closed_set(rights, members) }
+}
+
+// Starts from every company, and drops those with an owner outside the rest until none has one.
+fn has_companies_with_no_outside_owner(rights: [Rights]) -> Bool {
+  claim result == has_closed_set(rights)
+
+  var remaining = List.filled(rights.size, true)
+  loop {
+    invariant remaining.size == rights.size
+
+    // A member of a closed set is never dropped, since the other members hold all of it.
+    invariant every members: [Bool] {
+      if is_closed_set(rights, members) {
+        every company in 0..members.size {
+          if members[company] { remaining[company] }
+        }
+      }
+    }
+
+    var has_shrunk = false
+    for company, each in rights {
+      invariant has_shrunk or every earlier in 0..company {
+        if remaining[earlier] {
+          held_by(remaining, rights[earlier].profit.holdings) >= rights[earlier].profit.whole
+        }
+      }
+
+      if remaining[company] and has_owner_outside(remaining, each.profit) {
+        remaining[company] = false
+        has_shrunk = true
+      }
+    }
+
+    if not has_shrunk {
+      prove is_closed_set(rights, remaining)
+      return remaining.has(true)
+    }
+  }
+}
+
+fn has_owner_outside(members: [Bool], profit: Percentages) -> Bool {
+  claim result == (held_by(members, profit.holdings) < profit.whole)
+
+  var inside = 0
+  for holding in profit.holdings {
+    if members[holding.holder] { inside += holding.part }
+  }
+
+  inside < profit.whole
+}
 
 fn outside_part(right: Percentages) -> Int {
   claim result == right.whole - held(right)
@@ -35,6 +109,13 @@ pub spec fn Group.describes(self, register: Register) -> Bool {
 pub fn Group.of(register: Register) -> Group {
   claim if succeeds { result.describes(register) }
 
+  // Nothing is refused but a loop with no outside owner.
+  claim if fails {
+    any Legacy.direct_rights(_) returned rights {
+      percentages.describe(rights, register) and has_closed_set(rights)
+    }
+  }
+
   rights = Legacy.direct_rights(json.encode(register))
   if not percentages.are_right(rights, register) {
     panic("the older module's percentages are those of the share classes")
@@ -48,30 +129,33 @@ pub fn Group.of(register: Register) -> Group {
 
   parent = register.companies.find_where(company => company.name == register.parent)
     else panic("a checked register lists its parent")
-  group = Group { parent, rights }
-  if group.clusters().first_where(cluster => group.is_closed(cluster)) is some(cluster) {
+  if has_companies_with_no_outside_owner(rights) {
+    cluster = clusters_of(rights).first_where(each => is_closed(rights, each))
+      else panic("companies with no outside owner have a loop at their top")
     fail ClosedLoop {
       companies: cluster.sorted().map(company => "{register.companies[company].name}"),
     }
   }
 
-  group
+  Group { parent, rights }
 }
 
 // Splits the group into clusters of companies that own one another, directly or not. A company
 // that's on no loop is a cluster by itself. Each cluster comes after those that hold its shares.
-pub fn Group.clusters(self) -> List<List<Int>> {
-  holders = graph.Graph.of(@rights, (edges, company) => {
+pub fn Group.clusters(self) -> List<List<Int>> { clusters_of(@rights) }
+
+fn clusters_of(rights: [Rights]) -> List<List<Int>> {
+  holders = graph.Graph.of(rights, (edges, company) => {
     for holding in company.profit.holdings { edges.add(holding.holder) }
   })
 
   holders.strongly_connected_components().to_lists()
 }
 
-fn Group.is_closed(self, cluster: [Int]) -> Bool {
+fn is_closed(rights: [Rights], cluster: [Int]) -> Bool {
   members = Set.of(cluster)
   cluster.all(company => {
-    profit = @rights[company].profit
+    profit = rights[company].profit
     outside_part(profit) == 0 and profit.holdings.all(holding => members.has(holding.holder))
   })
 }
