@@ -15,6 +15,18 @@ pub spec fn Fraction.bottom(self) -> Int {
   @denominator.value()
 }
 
+pub spec fn Fraction.equals(self, top: Int, bottom: Int) -> Bool {
+  @top() * bottom == top * @bottom()
+}
+
+pub spec fn Fraction.is_sum(self, a: Fraction, b: Fraction) -> Bool {
+  @equals(a.top() * b.bottom() + b.top() * a.bottom(), a.bottom() * b.bottom())
+}
+
+pub spec fn Fraction.is_product(self, a: Fraction, b: Fraction) -> Bool {
+  @equals(a.top() * b.top(), a.bottom() * b.bottom())
+}
+
 fn divide_exactly(dividend: Integer, divisor: Integer) -> Integer {
   claim result.value() * divisor.value() == dividend.value()
 
@@ -48,8 +60,7 @@ pub fn Fraction.new(numerator: Int, denominator: Int = 1) -> Fraction {
 }
 
 pub fn Fraction.add(self, other: Fraction) -> Fraction {
-  claim result.top() * (@bottom() * other.bottom())
-    == (@top() * other.bottom() + other.top() * @bottom()) * result.bottom()
+  claim result.is_sum(self, other)
 
   in_lowest_terms(
     @numerator.mul(other.denominator).add(other.numerator.mul(@denominator)),
@@ -65,7 +76,7 @@ pub fn Fraction.sub(self, other: Fraction) -> Fraction {
 }
 
 pub fn Fraction.mul(self, other: Fraction) -> Fraction {
-  claim result.top() * (@bottom() * other.bottom()) == @top() * other.top() * result.bottom()
+  claim result.is_product(self, other)
 
   in_lowest_terms(@numerator.mul(other.numerator), @denominator.mul(other.denominator))
 }
@@ -112,4 +123,56 @@ pub Fraction is Shown {
   fn text(self) -> Text {
     if @denominator.to_int() == 1 { "{@numerator}" } else { "{@numerator}/{@denominator}" }
   }
+}
+
+// These lemmas carry the claims above over to fractions that aren't in lowest terms.
+pub proof fn also_equals(value: Fraction, top: Int, bottom: Int, new_top: Int, new_bottom: Int) {
+  require bottom > 0, value.equals(top, bottom), top * new_bottom == new_top * bottom
+  claim value.equals(new_top, new_bottom)
+}
+
+pub proof fn sum_equals(
+  sum: Fraction,
+  a: Fraction,
+  b: Fraction,
+  a_top: Int,
+  b_top: Int,
+  bottom: Int,
+) {
+  require sum.is_sum(a, b), a.equals(a_top, bottom), b.equals(b_top, bottom)
+  claim sum.equals(a_top + b_top, bottom)
+
+  also_equals(
+    sum,
+    a.top() * b.bottom() + b.top() * a.bottom(),
+    a.bottom() * b.bottom(),
+    a_top + b_top,
+    bottom,
+  )
+}
+
+pub proof fn product_equals(
+  product: Fraction,
+  a: Fraction,
+  b: Fraction,
+  a_top: Int,
+  a_bottom: Int,
+  b_top: Int,
+  b_bottom: Int,
+) {
+  require product.is_product(a, b), a.equals(a_top, a_bottom), b.equals(b_top, b_bottom)
+  claim product.equals(a_top * b_top, a_bottom * b_bottom)
+
+  also_equals(
+    product,
+    a.top() * b.top(),
+    a.bottom() * b.bottom(),
+    a_top * b_top,
+    a_bottom * b_bottom,
+  )
+}
+
+pub proof fn same_value(value: Fraction, top: Int, bottom: Int, scaled_top: Int, scale: Int) {
+  require bottom > 0, value.equals(top, bottom), value.equals(scaled_top, scale * bottom)
+  claim scale * top == scaled_top
 }

@@ -2,7 +2,40 @@
 // company is the sum, over that company's holders, of the holder's share times the stake in the
 // holder.
 import ./fraction { Fraction }
-import ./group { Group }
+import ./group { Group, held_by, is_closed_set }
+import ./legacy { Holding, Percentages }
+
+part proofs/ownership
+
+// A stake in each company, as whole numbers of any size over one denominator.
+pub spec data Stakes { numerators: List<Int>, denominator: Int }
+
+spec fn through(holdings: [Holding], numerators: [Int]) -> Int {
+  holdings.sum(holding => holding.part * (numerators.get(holding.holder) else 0))
+}
+
+spec fn balances(group: Group, numerators: [Int]) -> Bool {
+  numerators.size == group.rights.size and every company, rights in group.rights {
+    company == group.parent
+      or rights.profit.whole * numerators[company] == through(rights.profit.holdings, numerators)
+  }
+}
+
+spec fn solves(group: Group, exact: Stakes) -> Bool {
+  balances(group, exact.numerators) and exact.numerators[group.parent] == exact.denominator > 0
+}
+
+spec fn stand_for(stakes: [Fraction], exact: Stakes) -> Bool {
+  exact.denominator > 0
+    and exact.numerators.size == stakes.size
+    and every at, stake in stakes { stake.equals(exact.numerators[at], exact.denominator) }
+}
+
+// Whether these stakes solve the ownership equations, and no others do.
+pub spec fn are_exact(group: Group, stakes: [Fraction]) -> Bool {
+  stakes.size == group.rights.size
+    and every exact: Stakes { solves(group, exact) == stand_for(stakes, exact) }
+}
 
 // The stake in `company` is `known`, plus each unknown company's stake times its coefficient.
 type Equation { company: Int, known: Fraction, unknowns: Map<Int, Fraction> }
@@ -60,25 +93,100 @@ fn eliminate(take pending: List<Equation>) -> List<Equation> {
   eliminated
 }
 
-// The equations have just one solution, so stakes that pass this are the right ones.
-fn is_solution(group: Group, stakes: [Fraction]) -> Bool {
-  for company, rights in group.rights {
-    var through_holders = Fraction(0)
-    for holding in rights.profit.holdings {
-      share = Fraction(holding.part, rights.profit.whole)
-      through_holders = through_holders.add(share.mul(stakes[holding.holder]))
+// The part of a company that the parent owns through its holders.
+fn through_holders(profit: Percentages, stakes: [Fraction]) -> Fraction {
+  claim every exact: Stakes {
+    if stand_for(stakes, exact) {
+      result.equals(through(profit.holdings, exact.numerators), profit.whole * exact.denominator)
     }
-
-    expected = if company == group.parent { Fraction(1) } else { through_holders }
-    if stakes[company] != expected { return false }
   }
 
+  var total = Fraction(0)
+  for at, holding in profit.holdings {
+    invariant every exact: Stakes {
+      if stand_for(stakes, exact) {
+        total.equals(
+          through(profit.holdings[..at], exact.numerators),
+          profit.whole * exact.denominator,
+        )
+      }
+    }
+
+    share = Fraction(holding.part, profit.whole)
+    carried = share.mul(stakes[holding.holder])
+    spec before = total
+    total = total.add(carried)
+    prove every exact: Stakes {
+      if stand_for(stakes, exact) {
+        total.equals(
+          through(profit.holdings[..at + 1], exact.numerators),
+          profit.whole * exact.denominator,
+        )
+      }
+    } by {
+      adds_holding(
+        before,
+        share,
+        stakes[holding.holder],
+        carried,
+        total,
+        holding.part,
+        profit.whole,
+        exact.numerators[holding.holder],
+        exact.denominator,
+        through(profit.holdings[..at], exact.numerators),
+      )
+    }
+  }
+
+  total
+}
+
+fn is_solution(group: Group, stakes: [Fraction]) -> Bool {
+  require stakes.size == group.rights.size
+  claim if result { are_exact(group, stakes) }
+
+  if stakes[group.parent] != Fraction(1) { return false }
+  for company, rights in group.rights {
+    invariant every exact: Stakes {
+      if stand_for(stakes, exact) {
+        every earlier in 0..company {
+          earlier == group.parent
+            or group.rights[earlier].profit.whole * exact.numerators[earlier]
+              == through(group.rights[earlier].profit.holdings, exact.numerators)
+        }
+      }
+    }
+
+    if company == group.parent { continue }
+    if stakes[company] != through_holders(rights.profit, stakes) { return false }
+    prove every exact: Stakes {
+      if stand_for(stakes, exact) {
+        rights.profit.whole * exact.numerators[company]
+          == through(rights.profit.holdings, exact.numerators)
+      }
+    } by {
+      fraction.same_value(
+        stakes[company],
+        exact.numerators[company],
+        exact.denominator,
+        through(rights.profit.holdings, exact.numerators),
+        rights.profit.whole,
+      )
+    }
+  }
+
+  prove every exact: Stakes {
+    if stand_for(stakes, exact) { exact.numerators[group.parent] == exact.denominator }
+  }
+
+  proof is_only_solution(group, stakes)
   true
 }
 
 // The parent's exact stake in each company.
 pub fn solve(group: Group) -> List<Fraction> {
-  claim result.size == group.rights.size and is_solution(group, result)
+  claim are_exact(group, result)
 
   var solved = Map<Int, Fraction>()
   for cluster in group.clusters() {
