@@ -47,11 +47,42 @@ pub fn Figures.adjustments(self) -> List<Adjustment> {
   adjustments
 }
 
+spec fn Comparison.has_control_of(self, group: Group) -> Bool {
+  controlled = @companies.map(figures => figures.is_controlled)
+  control.is_control(group, controlled) and every at, figures in @companies {
+    votes = group.rights[at].votes
+    figures.total_votes == votes.whole
+      and figures.commanded_votes
+        == votes.holdings.sum(holding => control.votes_for(controlled, holding))
+  }
+}
+
+spec fn Comparison.has_stakes_of(self, group: Group) -> Bool {
+  @parent == group.parent and ownership.are_exact(group, @companies.map(figures => figures.stake))
+}
+
 // `max_named` is how many chains and loops to name for each company.
 pub fn compare(register: Register, max_named: Int) -> Comparison {
   claim if succeeds {
     result.companies.size == register.companies.size and every at, figures in result.companies {
       figures.portions.parent + figures.portions.outside == register.companies[at].profit
+    }
+  }
+
+  // Each company's own profit is divided at the stake that's given for it.
+  claim if succeeds {
+    every at, figures in result.companies {
+      company = register.companies[at]
+      figures.name == company.name
+        and figures.profit == company.profit
+        and figures.portions.is_split_of(company.profit, figures.stake)
+    }
+  }
+
+  // Those stakes are exact, and control is by votes, at the percentages of the share classes.
+  claim if succeeds {
+    any group: Group {
+      group.describes(register) and result.has_stakes_of(group) and result.has_control_of(group)
     }
   }
 
@@ -62,6 +93,10 @@ pub fn compare(register: Register, max_named: Int) -> Comparison {
   limits = causes.Limits { old_max_steps: estimates.max_steps, max_named }
   var companies = List<Figures>()
   for at, company in register.companies {
+    invariant companies.size == at and every done, figures in companies {
+      figures.is_controlled == controlled[done] and figures.stake == stakes[done]
+    }
+
     estimate = estimates.companies[at]
     old_stake = Fraction.of_integers(estimate.numerator, estimate.denominator)
     votes = group.rights[at].votes
@@ -79,6 +114,8 @@ pub fn compare(register: Register, max_named: Int) -> Comparison {
     })
   }
 
+  prove companies.map(figures => figures.is_controlled) == controlled
+  prove companies.map(figures => figures.stake) == stakes
   Comparison {
     parent: group.parent,
     holders_of_parent: group.rights[group.parent].profit.holdings.map(

@@ -4,7 +4,7 @@ import ./group { Group }
 import ./legacy { Holding, Percentages }
 
 // A bloc is a set of companies, given as a flag for each company.
-spec fn votes_for(bloc: [Bool], holding: Holding) -> Int {
+pub spec fn votes_for(bloc: [Bool], holding: Holding) -> Int {
   if holding.holder < bloc.size and bloc[holding.holder] { holding.part } else { 0 }
 }
 
@@ -22,6 +22,13 @@ spec fn is_complete(group: Group, bloc: [Bool]) -> Bool {
 spec fn is_within(inner: [Bool], outer: [Bool]) -> Bool {
   inner.size == outer.size and every company in 0..inner.size {
     if inner[company] { outer[company] }
+  }
+}
+
+// Whether `controlled` is the smallest complete bloc.
+pub spec fn is_control(group: Group, controlled: [Bool]) -> Bool {
+  is_complete(group, controlled) and every bloc: [Bool] {
+    if is_complete(group, bloc) { is_within(controlled, bloc) }
   }
 }
 

@@ -1,4 +1,5 @@
 // Divides a company's profit between the parent and outside shareholders.
+import big
 import ./fraction { Fraction }
 import ./register { Money }
 
@@ -9,9 +10,17 @@ spec fn is_nearest_cent(portion: Money, profit: Money, top: Int, bottom: Int) ->
   -bottom <= 2 * (portion.units * bottom - top * profit.units) <= bottom
 }
 
+// Whether the parent has its stake's part of `profit` to the nearest cent, with a tie going to the
+// even one, and outsiders have the rest.
+pub spec fn Portions.is_split_of(self, profit: Money, stake: Fraction) -> Bool {
+  big.is_rounded_quotient(@parent.units, stake.top() * profit.units, stake.bottom(), :half_even)
+    and @parent.units + @outside.units == profit.units
+}
+
 pub fn split(profit: Money, stake: Fraction) -> Portions {
   require stake.is_proportion()
   claim result.parent + result.outside == profit
+  claim result.is_split_of(profit, stake)
   claim is_nearest_cent(result.parent, profit, stake.top(), stake.bottom())
   claim is_nearest_cent(result.outside, profit, stake.bottom() - stake.top(), stake.bottom())
 
