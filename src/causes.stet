@@ -5,7 +5,7 @@
 // shares times the exact stake in the company at its top, and together they carry the whole stake.
 // The older module counted just the short ones that reach the parent, so the rest are the
 // difference.
-import ./fraction { Fraction }
+import ./fraction { Common, Fraction }
 import ./group { Group }
 import ./legacy { Holding }
 
@@ -82,6 +82,33 @@ fn finish_one(edit waiting: Heap<Trail>, group: Group, stakes: [Fraction]) -> Ca
 
 pub data Limits { old_max_steps: Size, max_named: Int }
 
+spec fn all_fit(causes: [Cause], old_stake: Fraction, stake: Fraction, common: Common) -> Bool {
+  old_stake.fits(common)
+    and stake.fits(common)
+    and every cause in causes { cause.stake.fits(common) }
+}
+
+spec fn left_over(causes: [Cause], old_stake: Fraction, stake: Fraction, common: Common) -> Int {
+  stake.over(common) - old_stake.over(common) - causes.sum(cause => cause.stake.over(common))
+}
+
+// Whether the causes add up to `stake` less `old_stake`, over any denominator that they all share.
+pub spec fn add_up(causes: [Cause], old_stake: Fraction, stake: Fraction) -> Bool {
+  every common: Common {
+    if all_fit(causes, old_stake, stake, common) {
+      left_over(causes, old_stake, stake, common) == 0
+    }
+  }
+}
+
+spec fn is_rest(rest: Fraction, causes: [Cause], old_stake: Fraction, stake: Fraction) -> Bool {
+  every common: Common {
+    if all_fit(causes, old_stake, stake, common) {
+      rest.fits(common) and rest.over(common) == left_over(causes, old_stake, stake, common)
+    }
+  }
+}
+
 // Causes that add up to the exact stake in `company` less `old_stake`. There can be exponentially
 // many, so those beyond `max_named` are given as one.
 pub fn find(
@@ -91,18 +118,44 @@ pub fn find(
   old_stake: Fraction,
   limits: Limits,
 ) -> List<Cause> {
+  claim add_up(result, old_stake, stakes[company])
+
   var causes = List<Cause>(), unexplained = stakes[company].sub(old_stake)
+  prove every common: Common {
+    if all_fit(causes, old_stake, stakes[company], common) {
+      unexplained.fits(common)
+        and unexplained.over(common) == left_over(causes, old_stake, stakes[company], common)
+    }
+  } by {
+    fraction.difference_fits(unexplained, stakes[company], old_stake, common)
+  }
+
   var waiting = Heap.of([Trail { bottom: company }], carries_more)
   while unexplained.sign() > 0 and causes.size < limits.max_named {
+    invariant is_rest(unexplained, causes, old_stake, stakes[company])
+
     cause = finish_one(edit waiting, group, stakes)
     was_counted = cause.route is :chain(companies) and companies.size - 1 <= limits.old_max_steps
     if was_counted { continue }
+    spec before = unexplained
+    spec earlier = causes
+    spec carried = cause.stake
     unexplained = unexplained.sub(cause.stake)
     causes.push(cause)
+    prove every common: Common {
+      if all_fit(causes, old_stake, stakes[company], common) {
+        unexplained.fits(common)
+          and unexplained.over(common) == left_over(causes, old_stake, stakes[company], common)
+      }
+    } by {
+      prove all_fit(earlier, old_stake, stakes[company], common)
+      fraction.difference_fits(unexplained, before, carried, common)
+    }
   }
 
   if unexplained.sign() < 0 { panic("the older module counts only its short chains") }
   causes.sort_with((a, b) => a.stake.is_above(b.stake))
+  prove is_rest(unexplained, causes, old_stake, stakes[company])
   if not unexplained.is_zero() { causes.push(Cause { route: :others, stake: unexplained }) }
   causes
 }

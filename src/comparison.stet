@@ -86,6 +86,13 @@ pub fn compare(register: Register, max_named: Int) -> Comparison {
     }
   }
 
+  // Each company's causes account for the whole change in its stake.
+  claim if succeeds {
+    every figures in result.companies {
+      causes.add_up(figures.causes, figures.old_stake, figures.stake)
+    }
+  }
+
   group = Group.of(register)
   stakes = ownership.solve(group)
   controlled = control.find_controlled(group)

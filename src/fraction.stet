@@ -19,6 +19,15 @@ pub spec fn Fraction.equals(self, top: Int, bottom: Int) -> Bool {
   @top() * bottom == top * @bottom()
 }
 
+// A denominator of any size, over which several fractions can be added as whole numbers.
+pub spec data Common { denominator: Int }
+
+pub spec fn Fraction.over(self, common: Common) -> Int { @top() * common.denominator / @bottom() }
+
+pub spec fn Fraction.fits(self, common: Common) -> Bool {
+  common.denominator > 0 and @equals(@over(common), common.denominator)
+}
+
 pub spec fn Fraction.is_sum(self, a: Fraction, b: Fraction) -> Bool {
   @equals(a.top() * b.bottom() + b.top() * a.bottom(), a.bottom() * b.bottom())
 }
@@ -175,4 +184,18 @@ pub proof fn product_equals(
 pub proof fn same_value(value: Fraction, top: Int, bottom: Int, scaled_top: Int, scale: Int) {
   require bottom > 0, value.equals(top, bottom), value.equals(scaled_top, scale * bottom)
   claim scale * top == scaled_top
+}
+
+pub proof fn difference_fits(difference: Fraction, a: Fraction, b: Fraction, common: Common) {
+  require difference.equals(a.top() * b.bottom() - b.top() * a.bottom(), a.bottom() * b.bottom())
+  require a.fits(common), b.fits(common)
+  claim difference.fits(common) and difference.over(common) == a.over(common) - b.over(common)
+
+  also_equals(
+    difference,
+    a.top() * b.bottom() - b.top() * a.bottom(),
+    a.bottom() * b.bottom(),
+    a.over(common) - b.over(common),
+    common.denominator,
+  )
 }
