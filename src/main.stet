@@ -28,6 +28,15 @@ fn complain(exit_code: u8, message: Str) -> u8 {
 }
 
 fn main() -> u8 {
+  // Only a register that passed its checks is compared, and the report is written from that.
+  claim before comparison.compare(given, _) {
+    last Register.read returned checked and identical(checked, given)
+  }
+
+  claim before report.write(written) {
+    last comparison.compare returned compared and identical(compared, written)
+  }
+
   options = cli.read<Options>("crosshold") catch e { return cli.report(e) }
   source = io.read(options.register.path()) catch e { return complain(unreadable, "{e}") }
   compared = comparison.compare(Register.read(source), options.causes) catch e {

@@ -24,6 +24,7 @@ test "a refused register gets a reason and no figures" {
     ("P; A: P 70, B 31; B", "A: holdings of its ordinary shares are above 100%"),
     ("P; A: B 100; B: A 100", "a loop has no outside owner: A, B"),
     ("P; A: Q 1", "A: the holder Q isn't a listed company (leave outside shareholders out)"),
+    ("P; A; A", "A is listed twice"),
   )
   Fs.files["in"] = json.encode(sample(register)).into_bytes()
   Env.arguments = ["in"]
@@ -33,6 +34,26 @@ test "a refused register gets a reason and no figures" {
 test "a missing file is told apart from a refused one" {
   Env.arguments = ["in"]
   expect main() == 2 and Log.lines == [`crosshold: "in": no such file or folder`]
+}
+
+test "a profit that isn't a 64-bit number of cents is refused, and not rounded" {
+  profit = each("0.001", "92233720368547758.08", "-92233720368547758.09")
+  Fs.files["in"] = harbor.replace("215000", profit)
+  Env.arguments = ["in"]
+  expect main() == 1 and Stdout.out == "" and Log.lines.size == 1
+}
+
+test "a wrong option gets no report" {
+  Fs.files["in"] = harbor
+  Env.arguments = ["--causes", "0", "in"]
+  expect main() == 2 and Stdout.out == ""
+}
+
+test "lost output isn't a success" {
+  Fs.files["in"] = harbor
+  Env.arguments = ["in"]
+  Stdout.lost = true
+  expect main() == 3
 }
 
 test "the report says how shares in the parent are treated" {
@@ -143,4 +164,15 @@ test "the causes' lines match a slow model's list of every route" (sketch: Sketc
   } else {
     expect printed == expected
   }
+}
+
+test "a stake too small for a float is still explained, and its change keeps its sign" {
+  var text = "A0"
+  for step in 1..=30 { text += "; A{step}: A{step - 1} 1" }
+  var register = sample(text)
+  for edit company in register.companies { company.classes[0].issued = 1_000_000_000_000_000_000 }
+  sections = sections_for(register)
+  expect sections[0][31][3..] == ["0.0000%", "0.0000%", "+0.0000%", "1/1{"0".repeat(540)}"]
+  chain = register.companies.map(company => company.name).join(" > ")
+  expect sections.last()?.last() == ["+0.0000%", "0.00", "chain {chain}"]
 }
