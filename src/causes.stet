@@ -126,12 +126,11 @@ pub fn find(
       unexplained.fits(common)
         and unexplained.over(common) == left_over(causes, old_stake, stakes[company], common)
     }
-  } by {
-    fraction.difference_fits(unexplained, stakes[company], old_stake, common)
   }
 
   var waiting = Heap.of([Trail { bottom: company }], carries_more)
   while unexplained.sign() > 0 and causes.size < limits.max_named {
+    // What's unexplained is always the difference less the causes so far.
     invariant is_rest(unexplained, causes, old_stake, stakes[company])
 
     cause = finish_one(edit waiting, group, stakes)

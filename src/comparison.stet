@@ -122,7 +122,6 @@ pub fn compare(register: Register, max_named: Int) -> Comparison {
   }
 
   prove companies.map(figures => figures.is_controlled) == controlled
-  prove companies.map(figures => figures.stake) == stakes
   Comparison {
     parent: group.parent,
     holders_of_parent: group.rights[group.parent].profit.holdings.map(

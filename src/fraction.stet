@@ -140,26 +140,6 @@ pub proof fn also_equals(value: Fraction, top: Int, bottom: Int, new_top: Int, n
   claim value.equals(new_top, new_bottom)
 }
 
-pub proof fn sum_equals(
-  sum: Fraction,
-  a: Fraction,
-  b: Fraction,
-  a_top: Int,
-  b_top: Int,
-  bottom: Int,
-) {
-  require sum.is_sum(a, b), a.equals(a_top, bottom), b.equals(b_top, bottom)
-  claim sum.equals(a_top + b_top, bottom)
-
-  also_equals(
-    sum,
-    a.top() * b.bottom() + b.top() * a.bottom(),
-    a.bottom() * b.bottom(),
-    a_top + b_top,
-    bottom,
-  )
-}
-
 pub proof fn product_equals(
   product: Fraction,
   a: Fraction,

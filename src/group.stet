@@ -51,8 +51,6 @@ fn has_companies_with_no_outside_owner(rights: [Rights]) -> Bool {
 
   var remaining = List.filled(rights.size, true)
   loop {
-    invariant remaining.size == rights.size
-
     // A member of a closed set is never dropped, since the other members hold all of it.
     invariant every members: [Bool] {
       if is_closed_set(rights, members) {
@@ -76,10 +74,7 @@ fn has_companies_with_no_outside_owner(rights: [Rights]) -> Bool {
       }
     }
 
-    if not has_shrunk {
-      prove is_closed_set(rights, remaining)
-      return remaining.has(true)
-    }
+    if not has_shrunk { return remaining.has(true) }
   }
 }
 

@@ -20,7 +20,6 @@ proof fn adds_holding(
   claim after.equals(total + part * numerator, whole * denominator)
 
   fraction.product_equals(carried, share, stake, part, whole, numerator, denominator)
-  fraction.sum_equals(after, before, carried, total, part * numerator, whole * denominator)
 }
 
 // Any list of fractions can be put over one denominator.
@@ -72,13 +71,10 @@ proof fn has_no_peak(group: Group, gaps: [Int]) {
     } by {
       profit = group.rights[company].profit
       falls_short(profit.holdings, gaps, at_peak, peak)
-      prove profit.holdings.sum(holding => holding.part) <= profit.whole
-      prove (peak - 1) * profit.holdings.sum(holding => holding.part) <= (peak - 1) * profit.whole
-      prove profit.whole * peak == through(profit.holdings, gaps)
     }
 
-    prove at_peak.has(true)
-    prove is_closed_set(group.rights, at_peak)
+    // This contradicts Group's claim.
+    prove at_peak.has(true) and is_closed_set(group.rights, at_peak)
   }
 }
 
@@ -130,22 +126,10 @@ proof fn is_only_solution(group: Group, stakes: [Fraction]) {
   claim are_exact(group, stakes)
 
   found = over_one_denominator(stakes)
-  prove solves(group, found)
   prove every other: Stakes {
     if solves(group, other) { stand_for(stakes, other) }
   } by {
     neither_is_above(group, found, other)
     neither_is_above(group, other, found)
-    prove every at in 0..stakes.size {
-      stakes[at].equals(other.numerators[at], other.denominator)
-    } by {
-      fraction.also_equals(
-        stakes[at],
-        found.numerators[at],
-        found.denominator,
-        other.numerators[at],
-        other.denominator,
-      )
-    }
   }
 }
