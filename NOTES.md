@@ -21,3 +21,4 @@
 - A company's total votes, its total profit weight and its profit in cents each have to fit in a signed 64-bit number. Stakes and totals have no limit.
 - Percentages are rounded to four places for display, so those of the causes may not add up in the last place. A change that's too small to show keeps its sign, as in +0.0000%.
 - Each cause's effect on profit is rounded on the running total, so the cents add up, and two equal causes can differ by a cent.
+- The note on shares in the parent names the holders that have a right to its profit, in the order in which its classes first list them.

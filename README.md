@@ -43,15 +43,22 @@ Building needs Python 3.11 or later and a C compiler. Keep the folder main.forei
 A random group of 10,000 companies with scattered cross holdings took 10 seconds, and one of 30,000 took over two minutes. Time grows steeply as loops tangle together: with three random holders each, 200 companies took 3 seconds, and 350 took 23.
 
 ## What's proved, checked and tested
-**Proved,** for every input:
-- The parent's and the outsiders' portions of each profit add up to that profit. Each is within half a cent of its exact share at the stake that was found, and a profit never gives either side a loss.
-- Given the voting percentages, the controlled companies are the smallest set that has the parent and every company in which the set holds more than half of the votes. So companies can't vote each other into the group.
-- A register in which any class is held above 100% is never accepted. That valid ones are accepted is only tested.
+The proofs are about the figures that are handed to the report, and about runs that finish. Turning those figures into text is only tested.
+
+**Checked on every run,** which stops with no report if one fails. Nothing is proved of Python or of the solver, and that they pass these checks is only tested.
+- Python's percentages of profit and of votes are just what the share classes give, and add up to at most 100. This check is proved to pass right percentages and no others.
+- The stakes satisfy every ownership equation. Stakes that pass are proved to be the equations' only solution.
+- The named causes don't exceed the difference.
+
+**Proved,** for every input that gets past those checks:
+- The parent's and the outsiders' portions of each profit add up to that profit. The parent's is that company's profit times its exact stake, to the nearest cent, with a tie going to the even one. A profit never gives either side a loss.
+- The companies that are marked as controlled are the smallest set that has the parent and every company in which the set holds more than half of the votes. So companies can't vote each other into the group. The group's votes in each company are those that this set holds.
+- A register in which any class is held above 100%, or two companies have one name, is never accepted. That valid ones are accepted, and the register's other refusals, are only tested.
+- A register that has been read is refused exactly when some of its companies hold all of one another's rights to profit. Which companies the message names is only tested.
+- The stakes on a company's lines of causes, with any line for the rest, add up to its new stake less its old one. That the routes are real, that each carries the stake shown, and that their cents add up, is only tested.
 - Adding, subtracting, multiplying and dividing fractions is exact.
 
-**Checked on every run,** which stops if one fails: the stakes satisfy every ownership equation, Python's percentages add up to at most 100, and the named causes don't exceed the difference.
-
-**Only tested:** the Python module, including the percentages that everything else starts from; refusing a loop with no outside owner; that the causes are real and add up; and the report's text and totals. Loops, stakes and control are compared with slow, independent models on generated groups.
+**Only tested,** besides: the old stakes and old outsiders' profit, which come from Python; the report's totals; and its note on shares in the parent. On generated groups of six companies, with two classes of shares and the parent anywhere in the list, every cell of the printed report is compared with a slow model that works from the share classes (src/model.tests). A script checks the stakes and portions that the built program prints for 3,000 companies.
 
 ## The code
 legacy/chain_ownership.py is the older module, which src/legacy.stet calls in a sandbox. src/comparison.stet joins up the other modules, and is the place to start reading. [NOTES.md](NOTES.md) has the open questions.
