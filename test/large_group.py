@@ -5,9 +5,11 @@ import json
 import os
 import random
 import subprocess
+import sys
 from fractions import Fraction
 from pathlib import Path
 
+sys.set_int_max_str_digits(0)
 rng = random.Random(1)
 
 
@@ -24,10 +26,11 @@ def rows(section):
     return {cells[0]: cells[1:] for cells in map(str.split, section.splitlines()[2:])}
 
 
-def check(size, holders_of):
+def check(size, holders_of, seconds=None):
     companies = [company(0, [])] + [company(n, holders_of(n)) for n in range(1, size)]
     Path("group.json").write_text(json.dumps({"parent": "C0", "companies": companies}))
-    report = subprocess.check_output([os.environ["PROGRAM"], "group.json"], text=True)
+    command = [os.environ["PROGRAM"], "group.json"]
+    report = subprocess.check_output(command, text=True, timeout=seconds)
     stake_table, *profit_tables, explanations = report.split("\n\n")
     stake_rows = rows(stake_table)
     stakes = {"C0": Fraction(1)} | {name: Fraction(cells[-1]) for name, cells in stake_rows.items()}
@@ -46,6 +49,7 @@ def check(size, holders_of):
     assert changed and explained == changed
 
 
-# A tree in which every fifth company has a second holder, and a group where all hold all.
-check(3000, lambda n: [rng.randrange(n)] + ([rng.randrange(3000)] if n % 5 == 0 else []))
-check(30, lambda _: range(30))
+if __name__ == "__main__":
+    # A tree in which every fifth company has a second holder, and a group where all hold all.
+    check(3000, lambda n: [rng.randrange(n)] + ([rng.randrange(3000)] if n % 5 == 0 else []))
+    check(30, lambda _: range(30))
