@@ -20,3 +20,7 @@ from large_group import check, rng
 with tempfile.TemporaryDirectory() as folder, contextlib.chdir(folder):
     # Each company has a holder that's listed above it, and another anywhere in the group.
     check(1000, lambda n: [rng.randrange(n), rng.randrange(1000)], seconds=60)
+
+    # Fewer companies with more holders, and one loop that runs through the whole group.
+    check(450, lambda n: [rng.randrange(n), rng.randrange(450), rng.randrange(450)], seconds=60)
+    check(3000, lambda n: [0, n % 2999 + 1], seconds=60)
