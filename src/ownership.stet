@@ -79,12 +79,22 @@ fn equation_for(group: Group, company: Int, solved: Map<Int, Fraction>) -> Equat
   equation
 }
 
+// Eliminating an equation copies each of its unknowns into each equation that mentions its company.
+// Choosing the one with the fewest such copies keeps the rest short (Markowitz's rule).
+fn cheapest_to_eliminate(pending: [Equation]) -> Int? {
+  var mentions = Map<Int, Int>()
+  for equation in pending {
+    for company, _ in equation.unknowns { mentions.increment(company) }
+  }
+
+  pending.find_min_by(equation => equation.unknowns.size * (mentions.get(equation.company) else 0))
+}
+
 // Gaussian elimination. Each equation of the result has only later ones' companies as unknowns.
-// Taking the shortest equation first keeps the others short.
 fn eliminate(take pending: List<Equation>) -> List<Equation> {
   var eliminated = List<Equation>()
-  while pending.find_min_by(equation => equation.unknowns.size) is some(shortest) {
-    var next = pending.remove(shortest)
+  while cheapest_to_eliminate(pending) is some(cheapest) {
+    var next = pending.remove(cheapest)
     next.isolate()
     for edit equation in pending { equation.substitute(next) }
     eliminated.push(next)
