@@ -44,11 +44,15 @@ fn divide_exactly(dividend: Integer, divisor: Integer) -> Integer {
   division.quotient
 }
 
+// Long fractions spend nearly all of their time here, and twice the digits take four times as long.
+// So `add` and `mul` cancel factors before they multiply.
+fn common_factor(a: Integer, b: Integer) -> Integer { a.magnitude.gcd(b.magnitude).to_integer() }
+
 fn in_lowest_terms(numerator: Integer, denominator: Integer) -> Fraction {
   proved require denominator.value() > 0
   claim result.top() * denominator.value() == numerator.value() * result.bottom()
 
-  common = numerator.magnitude.gcd(denominator.magnitude).to_integer()
+  common = common_factor(numerator, denominator)
   Fraction {
     numerator: divide_exactly(numerator, common),
     denominator: divide_exactly(denominator, common),
@@ -71,10 +75,12 @@ pub fn Fraction.new(numerator: Int, denominator: Int = 1) -> Fraction {
 pub fn Fraction.add(self, other: Fraction) -> Fraction {
   claim result.is_sum(self, other)
 
-  in_lowest_terms(
-    @numerator.mul(other.denominator).add(other.numerator.mul(@denominator)),
-    @denominator.mul(other.denominator),
-  )
+  // Only a factor that both denominators have can cancel from the sum.
+  common = common_factor(@denominator, other.denominator)
+  own_rest = divide_exactly(@denominator, common)
+  other_rest = divide_exactly(other.denominator, common)
+  sum = in_lowest_terms(@numerator.mul(other_rest).add(other.numerator.mul(own_rest)), common)
+  Fraction { ..sum, denominator: sum.denominator.mul(own_rest).mul(other_rest) }
 }
 
 pub fn Fraction.sub(self, other: Fraction) -> Fraction {
@@ -87,7 +93,13 @@ pub fn Fraction.sub(self, other: Fraction) -> Fraction {
 pub fn Fraction.mul(self, other: Fraction) -> Fraction {
   claim result.is_product(self, other)
 
-  in_lowest_terms(@numerator.mul(other.numerator), @denominator.mul(other.denominator))
+  // Each numerator can only cancel against the other's denominator.
+  first = in_lowest_terms(@numerator, other.denominator)
+  second = in_lowest_terms(other.numerator, @denominator)
+  Fraction {
+    numerator: first.numerator.mul(second.numerator),
+    denominator: first.denominator.mul(second.denominator),
+  }
 }
 
 pub fn Fraction.div(self, divisor: Fraction) -> Fraction {

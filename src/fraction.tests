@@ -19,3 +19,18 @@ test "equal values are equal however they were reached" (
   expect first.add(second).sub(second) == first
   expect first.mul(second).div(second) == first
 }
+
+// The claims give only a result's value, and `==` and the report also need its lowest terms.
+test "sums and products of all small fractions are in lowest terms" {
+  var fractions = List<(Int, Int)>()
+  for top in -12..=12 {
+    for bottom in 1..=12 { fractions.push((top, bottom)) }
+  }
+
+  for (a, b) in fractions {
+    for (c, d) in fractions {
+      expect Fraction(a, b).add(Fraction(c, d)) == Fraction(a * d + c * b, b * d)
+      expect Fraction(a, b).mul(Fraction(c, d)) == Fraction(a * c, b * d)
+    }
+  }
+}
