@@ -40,6 +40,17 @@ test "a loop that carries none of the parent's stake isn't blamed" {
   expect causes_in(register, 1).map(cause => cause.route) == [:circuit([1, 1], [])]
 }
 
+test "the largest cause is named, though ten larger holdings lead to smaller ones" {
+  var text = "P; A: P 100; B: A 100; C: B 100", holders = "C 8"
+  for number in 1..=10 {
+    text += "; H{number}: B 40, A 30, P 30"
+    holders += ", H{number} 9"
+  }
+
+  expect causes_in(sample("{text}; Z: {holders}"), 14, max_named: 10)[0]
+    == Cause { route: :chain([0, 1, 2, 3, 14]), stake: Fraction(8, 100) }
+}
+
 test "a trillion equal chains are summed up, and one large one is still named" {
   var text = "P; A0: P 100; B0: P 100"
   for tier in 1..=40 {
