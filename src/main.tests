@@ -125,14 +125,14 @@ test "every figure in the tables matches a slow model's" (sketch: Sketch) {
   expect sections[..sections.size - 1] == Model.of(register).tables()
 }
 
-// The report may name any of the missed routes, so this takes its choice from `lines`. They have to
-// be different ones, with the largest first, and the rest have to share a line.
+// Each line has to name the largest route that's left, and the rest have to share a line. Routes
+// can tie, so this takes the report's choice from `lines`.
 fn chosen_causes(missed: [Missed], lines: [Row], max_named: Int) -> List<Missed> {
   var unnamed = copy missed, causes = List<Missed>()
   for line in lines[..min(missed.size, max_named)] {
     at = unnamed.find_where(cause => cause.route == line[2]) else panic("a named route was missed")
     cause = unnamed.remove(at)
-    expect causes.all(earlier => not cause.stake.is_above(earlier.stake))
+    expect not unnamed.any(other => other.stake.is_above(cause.stake))
     causes.push(cause)
   }
 
