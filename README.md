@@ -38,7 +38,7 @@ Building needs Python 3.11 or later and a C compiler. Keep the folder main.forei
         +16.8000%  -1,512.00  chain Harbor > Mills > Foods > Shops > Kiosks
          +2.7349%    -246.14  loop Foods > Mills > Foods, then Shops > Kiosks
 
-  A tangled group has too many routes to list, so ten are named for each company, or N with `--causes N`, and the rest share a line. The search follows large holdings first, but may leave out a route that's larger than one it names.
+  A tangled group has too many routes to list, so the ten largest are named for each company, or N with `--causes N`, and the rest share a line. Where a stake is spread over hundreds of similar routes, the search can stop early and name one that's smaller than one it leaves out.
 
 A random group of 10,000 companies with scattered cross holdings took 10 seconds, and one of 30,000 took over two minutes. Time grows steeply as loops tangle together: with three random holders each, 200 companies took 3 seconds, and 350 took 23.
 

@@ -63,10 +63,15 @@ fn Trail.extensions(self, group: Group, stakes: [Fraction]) -> List<Trail> {
 
 fn carries_more(a: Trail, b: Trail) -> Bool { a.rough_stake > b.rough_stake }
 
-// Finishes the waiting trail that carries most, by its largest holder at each step. The other
-// holders wait their turn. A strict largest-first search could take exponential time to finish one.
+// Always changing to the trail that carries most could take exponential time to finish one.
+const max_switches = 100
+
+// Finishes the trail that carries most. It follows the largest holder at each step while the others
+// wait, and switches to any waiting trail that now carries more. No step adds to what a trail
+// carries, so this finds the largest route that's left, unless it runs out of switches.
 fn finish_one(edit waiting: Heap<Trail>, group: Group, stakes: [Fraction]) -> Cause {
   var trail = waiting.pop(carries_more) else panic("chains and loops explain the whole difference")
+  var switches = 0
   loop {
     if trail.route(group.parent) is some(route) {
       return Cause { route, stake: trail.exact_share(group).mul(stakes[trail.top()]) }
@@ -77,6 +82,10 @@ fn finish_one(edit waiting: Heap<Trail>, group: Group, stakes: [Fraction]) -> Ca
       longer.find_max_by(each => each.rough_stake) else panic("a stake comes through a holder")
     trail = longer.remove(largest)
     for other in take longer { waiting.push(other, carries_more) }
+    if switches < max_switches and waiting.peek() is some(rival) and carries_more(rival, trail) {
+      trail = waiting.replace_first(trail, carries_more)
+      switches += 1
+    }
   }
 }
 
