@@ -35,6 +35,11 @@ pub data Comparison {
 // Adds the causes to the old stake one at a time, and rounds the profit at each running total. So
 // the cents add up to the change in the outsiders' profit, which they wouldn't if each was rounded.
 pub fn Figures.adjustments(self) -> List<Adjustment> {
+  // Each cause has one line, so the lines' stakes add up as the causes' do.
+  claim result.size == @causes.size and every at, line in result {
+    line.route == @causes[at].route and line.stake == @causes[at].stake
+  }
+
   var adjustments = List<Adjustment>(), stake = @old_stake, before = @old_outside_profit
   for cause in @causes {
     stake = stake.add(cause.stake)
