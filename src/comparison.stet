@@ -98,6 +98,9 @@ pub fn compare(register: Register, max_named: Int) -> Comparison {
     }
   }
 
+  // Only `Group.of` refuses a register, and its claim says when.
+  claim if fails { Group.of(register) failed _ }
+
   group = Group.of(register)
   stakes = ownership.solve(group)
   controlled = control.find_controlled(group)
