@@ -53,8 +53,8 @@ The proofs are about the figures that are handed to the report, and about runs t
 **Proved,** for every input that gets past those checks:
 - The parent's and the outsiders' portions of each profit add up to that profit. The parent's is that company's profit times its exact stake, to the nearest cent, with a tie going to the even one. A profit never gives either side a loss.
 - The companies that are marked as controlled are the smallest set that has the parent and every company in which the set holds more than half of the votes. So companies can't vote each other into the group. The group's votes in each company are those that this set holds.
-- A register in which any class is held above 100%, or two companies have one name, is never accepted. That valid ones are accepted, and the register's other refusals, are only tested.
-- A register that has been read is refused exactly when some of its companies hold all of one another's rights to profit. Which companies the message names is only tested.
+- Once its JSON is read, a register fails its checks exactly when a class is held above 100%, two companies or two of a company's classes have one name, the parent or a holder isn't listed, a company has no rights to profit, or its votes or profit weights don't fit in 64 bits. Which JSON can be read is only tested.
+- A register that passes those checks is refused exactly when some of its companies hold all of one another's rights to profit. Which companies the message names is only tested.
 - The stakes on a company's lines of causes, with any line for the rest, add up to its new stake less its old one. That the routes are real, that each carries the stake shown, and that their cents add up, is only tested.
 - Adding, subtracting, multiplying and dividing fractions is exact.
 

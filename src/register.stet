@@ -45,6 +45,38 @@ pub fn Mistake.message(self) -> Text {
   }
 }
 
+spec fn Company.all_votes(self) -> Int {
+  @classes.sum(class => class.issued * class.votes_per_share)
+}
+
+spec fn Company.all_weights(self) -> Int {
+  @classes.sum(class => class.issued * class.profit_weight)
+}
+
+spec fn Company.is_valid(self) -> Bool {
+  @all_votes() <= Int.max_value()
+    and 0 < @all_weights() <= Int.max_value()
+    and every later, class in @classes {
+      class.holders.values().sum() <= class.issued
+        and every earlier in 0..later { @classes[earlier].name != class.name }
+    }
+}
+
+spec fn Register.lists(self, name: Text) -> Bool {
+  any company in @companies { company.name == name }
+}
+
+// Whether the register has none of the mistakes above.
+spec fn Register.is_valid(self) -> Bool {
+  @lists(@parent) and every later, company in @companies {
+    company.is_valid()
+      and (every earlier in 0..later { @companies[earlier].name != company.name })
+      and every class in company.classes {
+        every holder, _ in class.holders { @lists(holder) }
+      }
+  }
+}
+
 fn ShareClass.is_overheld(self) -> Bool {
   claim result == (@holders.values().sum() > @issued)
 
@@ -52,9 +84,14 @@ fn ShareClass.is_overheld(self) -> Bool {
 }
 
 // The total of one right over all of a company's shares.
-fn Company.total_rights(self, per_share: fn(ShareClass) -> Int) -> Int {
+fn Company.total_rights(self, per_share: fn(ShareClass) -> Count) -> Int {
+  spec exact = @classes.sum(class => class.issued * per_share(class))
+  claim if exact <= Int.max_value() { succeeds and result == exact } else { fails }
+
   var total = 0
-  for class in @classes {
+  for at, class in @classes {
+    invariant total == @classes[..at].sum(each => each.issued * per_share(each))
+
     rights = class.issued.checked_mul(per_share(class)) else fail Mistake.too_many_rights(@name)
     total = total.checked_add(rights) else fail Mistake.too_many_rights(@name)
   }
@@ -63,12 +100,29 @@ fn Company.total_rights(self, per_share: fn(ShareClass) -> Int) -> Int {
 }
 
 fn Company.check(self, companies: Set<Text>) {
-  claim if succeeds {
-    every class in @classes { class.holders.values().sum() <= class.issued }
-  }
+  claim succeeds
+    == (@is_valid() and every class in @classes {
+      every holder, _ in class.holders { companies.has(holder) }
+    })
 
   var class_names = Set<Text>()
-  for class in @classes {
+  for at, class in @classes {
+    invariant every name: Text {
+      class_names.has(name) == any earlier in 0..at { @classes[earlier].name == name }
+    }
+
+    invariant every later in 0..at {
+      every earlier in 0..later { @classes[earlier].name != @classes[later].name }
+    }
+
+    invariant every done in 0..at {
+      @classes[done].holders.values().sum() <= @classes[done].issued
+    }
+
+    invariant every done in 0..at {
+      every holder, _ in @classes[done].holders { companies.has(holder) }
+    }
+
     if not class_names.add(class.name) { fail Mistake.class_listed_twice(@name, class.name) }
     if class.is_overheld() { fail Mistake.overheld(@name, class.name) }
     for holder, _ in class.holders {
@@ -78,6 +132,26 @@ fn Company.check(self, companies: Set<Text>) {
 
   _ = @total_rights(class => class.votes_per_share)
   if @total_rights(class => class.profit_weight) == 0 { fail Mistake.no_profit_rights(@name) }
+}
+
+fn Register.check(self) {
+  claim succeeds == @is_valid()
+
+  var names = Set<Text>()
+  for at, company in @companies {
+    invariant every name: Text {
+      names.has(name) == any earlier in 0..at { @companies[earlier].name == name }
+    }
+
+    invariant every later in 0..at {
+      every earlier in 0..later { @companies[earlier].name != @companies[later].name }
+    }
+
+    if not names.add(company.name) { fail Mistake.listed_twice(company.name) }
+  }
+
+  if not names.has(@parent) { fail Mistake.unknown_parent(@parent) }
+  for company in @companies { company.check(names) }
 }
 
 pub fn Register.read(source: [u8]) -> Register {
@@ -95,13 +169,12 @@ pub fn Register.read(source: [u8]) -> Register {
     }
   }
 
-  register = json.decode_strict<Register>(source)
-  var names = Set<Text>()
-  for company in register.companies {
-    if not names.add(company.name) { fail Mistake.listed_twice(company.name) }
+  // Once the JSON is read, every valid register is accepted as it stands, and no other is.
+  claim every json.decode_strict<Register>(_) returned decoded {
+    if decoded.is_valid() { succeeds and identical(result, decoded) } else { fails }
   }
 
-  if not names.has(register.parent) { fail Mistake.unknown_parent(register.parent) }
-  for company in register.companies { company.check(names) }
+  register = json.decode_strict<Register>(source)
+  register.check()
   register
 }
