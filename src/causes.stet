@@ -146,7 +146,6 @@ pub fn find(
     was_counted = cause.route is :chain(companies) and companies.size - 1 <= limits.old_max_steps
     if was_counted { continue }
     spec before = unexplained
-    spec earlier = causes
     spec carried = cause.stake
     unexplained = unexplained.sub(cause.stake)
     causes.push(cause)
@@ -156,7 +155,6 @@ pub fn find(
           and unexplained.over(common) == left_over(causes, old_stake, stakes[company], common)
       }
     } by {
-      prove all_fit(earlier, old_stake, stakes[company], common)
       fraction.difference_fits(unexplained, before, carried, common)
     }
   }

@@ -63,8 +63,6 @@ pub fn find_controlled(group: Group) -> List<Bool> {
   var controlled = List.filled(group.rights.size, false)
   controlled[group.parent] = true
   loop {
-    invariant controlled.size == group.rights.size and controlled[group.parent]
-
     // A company joins on the votes of earlier members, which every complete bloc has too.
     invariant every bloc: [Bool] {
       if is_complete(group, bloc) { is_within(controlled, bloc) }

@@ -89,9 +89,7 @@ fn Company.total_rights(self, per_share: fn(ShareClass) -> Count) -> Int {
   claim if exact <= Int.max_value() { succeeds and result == exact } else { fails }
 
   var total = 0
-  for at, class in @classes {
-    invariant total == @classes[..at].sum(each => each.issued * per_share(each))
-
+  for class in @classes {
     rights = class.issued.checked_mul(per_share(class)) else fail Mistake.too_many_rights(@name)
     total = total.checked_add(rights) else fail Mistake.too_many_rights(@name)
   }
