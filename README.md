@@ -6,7 +6,7 @@ Works out exactly how much of each company a parent owns, even when subsidiaries
     tmp/main examples/harbor.json
     tmp/main --causes 1 examples/harbor.json
 
-Building needs Python 3.11 or later and a C compiler. Keep the folder main.foreign beside the program. It exits with 0 after a report, 1 if the register is refused, 2 for a wrong option or a file that can't be read, and 3 if output was lost.
+Building needs Python 3.11 or later and a C compiler. Keep the folder main.foreign beside the program. It exits with 0 after a report, 1 if the register is refused, 2 for a wrong option or a file that can't be read, 3 if output was lost (141 for a closed pipe), and 101 if one of its checks on itself fails.
 
 ## The register
 ```json
@@ -40,7 +40,7 @@ Building needs Python 3.11 or later and a C compiler. Keep the folder main.forei
 
   A tangled group has too many routes to list, so the ten largest are named for each company, or N with `--causes N`, and the rest share a line. Where a stake is spread over hundreds of similar routes, the search can stop early and name one that's smaller than one it leaves out.
 
-A random group of 10,000 companies with scattered cross holdings took 10 seconds, and one of 30,000 took over two minutes. Time grows steeply as loops tangle together: with three random holders each, 200 companies took 3 seconds, and 350 took 23.
+A random group of 10,000 companies with scattered cross holdings took 2 seconds, and one of 30,000 took 17 seconds and 1.2 GB. Time grows steeply as loops tangle together, since the exact fractions run to thousands of digits: with three random holders each, 200 companies took half a second, and 450 took 21. slow/tangled_groups.py holds such groups to a minute each.
 
 ## What's proved, checked and tested
 The proofs are about the figures that are handed to the report, and about runs that finish. Turning those figures into text is only tested.
@@ -55,7 +55,7 @@ The proofs are about the figures that are handed to the report, and about runs t
 - The companies that are marked as controlled are the smallest set that has the parent and every company in which the set holds more than half of the votes. So companies can't vote each other into the group. The group's votes in each company are those that this set holds.
 - Once its JSON is read, a register fails its checks exactly when a class is held above 100%, two companies or two of a company's classes have one name, the parent or a holder isn't listed, a company has no rights to profit, or its votes or profit weights don't fit in 64 bits. Which JSON can be read is only tested.
 - A register that passes those checks is refused exactly when some of its companies hold all of one another's rights to profit. Which companies the message names is only tested.
-- The stakes on a company's lines of causes, with any line for the rest, add up to its new stake less its old one. That the routes are real, that each carries the stake shown, and that their cents add up, is only tested.
+- The stakes on a company's lines of causes, with any line for the rest, add up to its new stake less its old one. That the routes are real and the largest, that each carries the stake shown, and that their cents add up, is only tested.
 - Adding, subtracting, multiplying and dividing fractions is exact.
 
 **Only tested,** besides: the old stakes and old outsiders' profit, which come from Python; the report's totals; and its note on shares in the parent. On generated groups of six companies, with two classes of shares and the parent anywhere in the list, every cell of the printed report is compared with a slow model that works from the share classes (src/model.tests). A script checks the stakes and portions that the built program prints for 3,000 companies.
