@@ -26,6 +26,8 @@ Building needs Python 3.11 or later and a C compiler. Keep the folder main.forei
 | `votes_per_share` | a whole number | 1 |
 | `profit_weight` | a share's right to profit beside the other classes', as a whole number | 1 |
 
+Votes that are suspended by law can be entered as a class with no votes: put those shares in a class of their own, with a `votes_per_share` of 0.
+
 ## The report
 [examples/harbor.txt](examples/harbor.txt) is a whole report. It has:
 
@@ -61,4 +63,4 @@ The proofs are about the figures that are handed to the report, and about runs t
 **Only tested,** besides: the old stakes and old outsiders' profit, which come from Python; the report's totals; and its note on shares in the parent. On generated groups of six companies, with two classes of shares and the parent anywhere in the list, every cell of the printed report is compared with a slow model that works from the share classes (src/model.tests). A script checks the stakes and portions that the built program prints for 3,000 companies.
 
 ## The code
-legacy/chain_ownership.py is the older module, which src/legacy.stet calls in a sandbox. src/comparison.stet joins up the other modules, and is the place to start reading. [NOTES.md](NOTES.md) has the open questions.
+legacy/chain_ownership.py is the older module, which src/legacy.stet calls in a sandbox. src/comparison.stet joins up the other modules, and is the place to start reading. [NOTES.md](NOTES.md) has the finer rules.
