@@ -32,6 +32,27 @@ pub data Comparison {
   companies: List<Figures>,
 }
 
+// Sums of figures, in cents, since they may be too large for Money.
+pub data Totals { profit: i128 = 0, parent: i128 = 0, outside: i128 = 0, old_outside: i128 = 0 }
+
+pub fn Totals.add(self, other: Totals) -> Totals {
+  Totals {
+    profit: @profit + other.profit,
+    parent: @parent + other.parent,
+    outside: @outside + other.outside,
+    old_outside: @old_outside + other.old_outside,
+  }
+}
+
+pub fn Figures.totals(self) -> Totals {
+  Totals {
+    profit: @profit.units,
+    parent: @portions.parent.units,
+    outside: @portions.outside.units,
+    old_outside: @old_outside_profit.units,
+  }
+}
+
 // Adds the causes to the old stake one at a time, and rounds the profit at each running total. So
 // the cents add up to the change in the outsiders' profit, which they wouldn't if each was rounded.
 pub fn Figures.adjustments(self) -> List<Adjustment> {

@@ -5,6 +5,7 @@ import json
 import system
 import ./comparison
 import ./group { ClosedLoop }
+import ./periods
 import ./register { Mistake, Register }
 import ./report
 
@@ -27,6 +28,11 @@ fn complain(exit_code: u8, message: Str) -> u8 {
   io.report(exit_code, "crosshold: {system.unquoted_line(message)}")
 }
 
+fn report_on(register: Register, max_named: Int) -> Text {
+  year = register.year else return report.write(comparison.compare(register, max_named))
+  report.write_year(periods.compare(register, year, max_named))
+}
+
 fn main() -> u8 {
   // Only a register that passed its checks is compared, and the report is written from that.
   claim before comparison.compare(given, _) {
@@ -37,9 +43,13 @@ fn main() -> u8 {
     last comparison.compare returned compared and identical(compared, written)
   }
 
+  claim before report.write_year(written) {
+    last periods.compare returned compared and identical(compared, written)
+  }
+
   options = cli.read<Options>("crosshold") catch e { return cli.report(e) }
   source = io.read(options.register.path()) catch e { return complain(unreadable, "{e}") }
-  compared = comparison.compare(Register.read(source), options.causes) catch e {
+  text = report_on(Register.read(source), options.causes) catch e {
     return complain(refused, match e {
       json.Error(malformed) => "{malformed}"
       Mistake(mistake) => mistake.message()
@@ -47,7 +57,7 @@ fn main() -> u8 {
     })
   }
 
-  io.with_stdout(print => print(report.write(compared))) catch e {
+  io.with_stdout(print => print(text)) catch e {
     return complain(output_lost, "the output is incomplete: {e}")
   }
 

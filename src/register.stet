@@ -18,9 +18,13 @@ pub data ShareClass {
 }
 
 pub data Company { name: Name, profit: Money, classes: List<ShareClass> }
-pub data Register { parent: Name, companies: List<Company> }
 
-pub Register is Json
+// Dates are kept as they're written, so that a refusal can quote one that isn't real.
+pub data Year { first: Text, last: Text }
+
+pub data Register { parent: Name, companies: List<Company>, year: Year? = none }
+
+pub Register is Json { null_is_none = false }
 
 pub type Mistake =
   | listed_twice(company: Text)
@@ -30,6 +34,9 @@ pub type Mistake =
   | overheld(company: Text, class: Text)
   | no_profit_rights(company: Text)
   | too_many_rights(company: Text)
+  | not_a_date(written: Text)
+  | backward_year(first: Text, last: Text)
+  | at_opening(first: Text, reason: Text)
 
 pub fn Mistake.message(self) -> Text {
   match self {
@@ -42,6 +49,9 @@ pub fn Mistake.message(self) -> Text {
     :no_profit_rights(company) => "{company}: none of its shares has a right to profit"
     :too_many_rights(company) =>
       "{company}: its votes or its profit weights add up to more than {Int.max_value()}"
+    :not_a_date(written) => "\"{written}\" isn't a real date in the form YYYY-MM-DD"
+    :backward_year(first, last) => "the year ends on {last}, before it begins on {first}"
+    :at_opening(first, reason) => "at the opening on {first}: {reason}"
   }
 }
 
@@ -66,7 +76,7 @@ spec fn Register.lists(self, name: Text) -> Bool {
   any company in @companies { company.name == name }
 }
 
-// Whether the register has none of the mistakes above.
+// Whether the register has none of the mistakes above that show before its dates are read.
 spec fn Register.is_valid(self) -> Bool {
   @lists(@parent) and every later, company in @companies {
     company.is_valid()
@@ -173,6 +183,10 @@ pub fn Register.read(source: [u8]) -> Register {
   }
 
   register = json.decode_strict<Register>(source)
-  register.check()
+  register.check() catch mistake {
+    year = register.year else fail mistake
+    fail Mistake.at_opening(year.first, mistake.message())
+  }
+
   register
 }

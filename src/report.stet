@@ -1,10 +1,10 @@
-// Writes a comparison as text.
+// Writes a comparison, or a year's periods, as text.
 import big { Integer }
 import unicode
 import ./causes { Route }
-import ./comparison { Comparison, Figures }
+import ./comparison { Comparison, Figures, Totals }
 import ./fraction { Fraction }
-import ./register { Money }
+import ./periods { Periods }
 
 // Writes a count of hundredths, say, with two decimal places, and without its sign.
 fn unsigned_decimal(units: Integer, places: Size) -> Text {
@@ -60,32 +60,54 @@ fn treasury_note(comparison: Comparison) -> Text {
   "Shares in the parent held by {holders} change no stake: what reaches the parent stays there.\n"
 }
 
-// A total may be too large for Money.
-fn total_cents(companies: [Figures], column: fn(Figures) -> Money) -> Integer {
-  Integer.from_i128(companies.sum(company => i128(column(company).units)))
+// `labels` are the cells that come before the amounts.
+data ProfitRow { labels: List<Text>, totals: Totals }
+
+fn ProfitRow.cells(self) -> List<Text> {
+  amounts = [@totals.profit, @totals.parent, @totals.outside, @totals.old_outside]
+  change = Integer.from_i128(@totals.outside - @totals.old_outside)
+  @labels + amounts.map(cents => amount(Integer.from_i128(cents))) + [amount_change(change)]
 }
 
-fn profit_row(label: Str, companies: [Figures]) -> List<Text> {
-  old_outside = total_cents(companies, company => company.old_outside_profit)
-  outside = total_cents(companies, company => company.portions.outside)
-  [
-    label,
-    amount(total_cents(companies, company => company.profit)),
-    amount(total_cents(companies, company => company.portions.parent)),
-    amount(outside),
-    amount(old_outside),
-    amount_change(outside.sub(old_outside)),
-  ]
-}
-
-fn profit_section(title: Str, companies: [Figures]) -> Text {
+fn profit_section(title: Str, headings: List<Text>, companies: [ProfitRow]) -> Text {
   if companies.is_empty() { return "" }
   var rows: List<List<Text>> = [
-    ["Company", "Profit", "Parent", "Outsiders", "Old outsiders", "Change"],
+    headings + ["Profit", "Parent", "Outsiders", "Old outsiders", "Change"],
   ]
-  for at, company in companies { rows.push(profit_row(company.name, companies[at..at + 1])) }
-  rows.push(profit_row("Total", companies))
-  "\n{title}\n{unicode.format_table(rows, [:left, :right, :right, :right, :right, :right])}"
+  var totals = Totals {}
+  for company in companies {
+    rows.push(company.cells())
+    totals = totals.add(company.totals)
+  }
+
+  labels = List.filled_by(headings.size, at => if at == 0 { Text("Total") } else { "" })
+  rows.push(ProfitRow { labels, totals }.cells())
+  alignments = [unicode.Align.left] + List.filled(rows[0].size - 1, unicode.Align.right)
+  "\n{title}\n{unicode.format_table(rows, alignments)}"
+}
+
+// `rows` gives the companies that are controlled, or those that aren't.
+fn profit_sections(headings: List<Text>, rows: fn(Bool) -> List<ProfitRow>) -> Text {
+  profit_section("Profit of the parent and the companies that it controls", headings, rows(true))
+    + profit_section("Profit of the companies that it doesn't control", headings, rows(false))
+}
+
+fn profit_rows(comparison: Comparison, is_controlled: Bool) -> List<ProfitRow> {
+  comparison.companies.filter_map(company => {
+    if company.is_controlled != is_controlled { return none }
+    ProfitRow { labels: [company.name], totals: company.totals() }
+  })
+}
+
+fn year_rows(periods: Periods, is_controlled: Bool) -> List<ProfitRow> {
+  var rows = List<ProfitRow>()
+  for at, company in periods.in_order[0].comparison.companies {
+    row = periods.row(at, is_controlled)
+    if row.days == 0 { continue }
+    rows.push(ProfitRow { labels: [company.name, row.days.with_commas()], totals: row.totals })
+  }
+
+  rows
 }
 
 fn describe(comparison: Comparison, route: Route) -> Text {
@@ -118,11 +140,21 @@ fn causes_section(comparison: Comparison) -> Text {
     + changed.map(company => explanation(comparison, company)).join("")
 }
 
-pub fn write(comparison: Comparison) -> Text {
-  controlled = comparison.companies.filter(company => company.is_controlled)
-  others = comparison.companies.filter(company => not company.is_controlled)
+fn sections(comparison: Comparison) -> Text {
   stakes_section(comparison)
-    + profit_section("Profit of the parent and the companies that it controls", controlled)
-    + profit_section("Profit of the companies that it doesn't control", others)
+    + profit_sections(["Company"], is_controlled => profit_rows(comparison, is_controlled))
     + causes_section(comparison)
+}
+
+// The report on a register without a year.
+pub fn write(comparison: Comparison) -> Text { sections(comparison) }
+
+pub fn write_year(periods: Periods) -> Text {
+  var text = "Year {periods.year}\n"
+  text += profit_sections(["Company", "Days"], is_controlled => year_rows(periods, is_controlled))
+  for period in periods.in_order {
+    text += "\nPeriod {period.span}\n\n{sections(period.comparison)}"
+  }
+
+  text
 }
