@@ -72,3 +72,23 @@ test "a null year isn't taken for a missing one" {
   source = json.encode(sample("P")).replace(`{"parent"`, `{"year": null, "parent"`)
   expect run(source) == 1 and Stdout.out.is_empty()
 }
+
+test "interim results start no period" {
+  var register = in_2026("P; A: P 60")
+  register.companies[1].profit_to = Map.of_pairs([("2026-01-01", 5), ("2026-12-30", -5)])
+  expect report_on(register) == report_on(in_2026("P; A: P 60"))
+}
+
+test "the refusal of an interim result gives its date" {
+  date = each("2025-12-31", "2026-12-31", "2027-01-01", "2026-06-31")
+  var register = in_2026("P")
+  register.companies[0].profit_to = Map.of_pairs([(date, 5)])
+  expect refusal_of(register).contains(date)
+}
+
+test "interim results need a year, even if there are none" {
+  var register = sample("P")
+  register.companies[0].profit_to = Map()
+  expect refusal_of(register) == "`profit_to` needs a `year`"
+  expect run(json.encode(register).replace(`"profit_to":{}`, `"profit_to":null`)) == 1
+}

@@ -17,7 +17,15 @@ pub data ShareClass {
   holders: Map<Name, Count> = Map(),
 }
 
-pub data Company { name: Name, profit: Money, classes: List<ShareClass> }
+// `profit_to` has interim results: the profit from the year's start through each date.
+pub data Company {
+  name: Name,
+  profit: Money,
+  profit_to: Map<Text, Money>? = none,
+  classes: List<ShareClass>,
+}
+
+pub Company is Json { null_is_none = false }
 
 // Dates are kept as they're written, so that a refusal can quote one that isn't real.
 pub data Year { first: Text, last: Text }
@@ -34,8 +42,11 @@ pub type Mistake =
   | overheld(company: Text, class: Text)
   | no_profit_rights(company: Text)
   | too_many_rights(company: Text)
+  | needs_year(field: Text)
   | not_a_date(written: Text)
   | backward_year(first: Text, last: Text)
+  | misdated_interim(company: Text, date: Text)
+  | too_much_profit(company: Text)
   | at_opening(first: Text, reason: Text)
 
 pub fn Mistake.message(self) -> Text {
@@ -49,8 +60,12 @@ pub fn Mistake.message(self) -> Text {
     :no_profit_rights(company) => "{company}: none of its shares has a right to profit"
     :too_many_rights(company) =>
       "{company}: its votes or its profit weights add up to more than {Int.max_value()}"
+    :needs_year(field) => "`{field}` needs a `year`"
     :not_a_date(written) => "\"{written}\" isn't a real date in the form YYYY-MM-DD"
     :backward_year(first, last) => "the year ends on {last}, before it begins on {first}"
+    :misdated_interim(company, date) =>
+      "{company}: its interim result for {date} has to be in the year, and before its last day"
+    :too_much_profit(company) => "{company}: its profit in cents doesn't fit in 64 bits"
     :at_opening(first, reason) => "at the opening on {first}: {reason}"
   }
 }
@@ -76,9 +91,13 @@ spec fn Register.lists(self, name: Text) -> Bool {
   any company in @companies { company.name == name }
 }
 
+spec fn Register.lacks_year(self) -> Bool {
+  @year is none and any company in @companies { company.profit_to is not none }
+}
+
 // Whether the register has none of the mistakes above that show before its dates are read.
 spec fn Register.is_valid(self) -> Bool {
-  @lists(@parent) and every later, company in @companies {
+  @lists(@parent) and not @lacks_year() and every later, company in @companies {
     company.is_valid()
       and (every earlier in 0..later { @companies[earlier].name != company.name })
       and every class in company.classes {
@@ -160,6 +179,9 @@ fn Register.check(self) {
 
   if not names.has(@parent) { fail Mistake.unknown_parent(@parent) }
   for company in @companies { company.check(names) }
+  if @year is none and @companies.any(company => company.profit_to is not none) {
+    fail Mistake.needs_year("profit_to")
+  }
 }
 
 pub fn Register.read(source: [u8]) -> Register {
