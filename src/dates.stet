@@ -23,6 +23,19 @@ pub fn Span.of(year: Year) -> Span {
 
 pub fn Span.days(self) -> Int { @last - @first + 1 }
 
+// Cuts the span before each of these days of it, which may come in any order and more than once.
+pub fn Span.cut_before(self, days: [Day]) -> List<Span> {
+  var spans = List<Span>(), first = @first
+  for day in days.sorted() {
+    if day <= first { continue }
+    spans.push(Span { first, last: day - 1 })
+    first = day
+  }
+
+  spans.push(Span { first, last: @last })
+  spans
+}
+
 pub Span is Shown {
   fn text(self) -> Text {
     "{write(@first)} to {write(@last)} ({@days().with_noun("day")})"

@@ -12,3 +12,8 @@ test "a date has to be a real YYYY-MM-DD" {
   written = each("2026-02-29", "2100-02-29", "2026-13-01", "2026-1-01", "2026-01-01 ", "20260101")
   expect read(written) fails Mistake.not_a_date(written)
 }
+
+test "the first day starts one period, and so does each other day that's given" {
+  spans = Span { first: 1, last: 9 }.cut_before([9, 4, 1, 4, 5])
+  expect spans.map(span => (Int(span.first), Int(span.last))) == [(1, 3), (4, 4), (5, 8), (9, 9)]
+}

@@ -2,7 +2,8 @@
 import ./accrual { Accrual }
 import ./comparison { Comparison, Totals }
 import ./dates { Span }
-import ./group { Group }
+import ./deals { Changes, DatedDeal }
+import ./group { ClosedLoop, Group }
 import ./register { Company, Mistake, Register, Year }
 
 pub data Period { span: Span, comparison: Comparison }
@@ -26,21 +27,51 @@ pub fn Periods.row(self, company: Int, is_controlled: Bool) -> YearRow {
 }
 
 // A register with no year, which has one period's holdings and profits.
-fn register_for(period: Span, register: Register, accruals: [Accrual]) -> Register {
+fn register_for(
+  period: Span,
+  opening: Register,
+  dated: [DatedDeal],
+  accruals: [Accrual],
+) -> Register {
+  changes = Changes.through(dated, period.first)
   var companies = List<Company>()
-  for at, company in register.companies {
-    profit = accruals[at].during(period)
-    companies.push(Company { name: company.name, profit, classes: company.classes })
+  for at, company in opening.companies {
+    companies.push(Company {
+      name: company.name,
+      profit: accruals[at].during(period),
+      classes: company.classes.map(class => changes.apply(company.name, class)),
+    })
   }
 
-  Register { parent: register.parent, companies }
+  register = Register { parent: opening.parent, companies }
+  register.check()
+  register
 }
 
 // Takes a register that has passed `Register.read`'s checks, and its year.
 pub fn compare(register: Register, written: Year, max_named: Int) -> Periods {
   year = Span.of(written)
+  dated = deals.read(register, year)
   accruals = register.companies.map(company => Accrual.of(company, year))
+
+  // No period has the opening holdings if there's a deal on the first day.
   _ = Group.of(register) catch closed { fail Mistake.at_opening(written.first, closed.message()) }
-  compared = comparison.compare(register_for(year, register, accruals), max_named)
-  Periods { year, in_order: [Period { span: year, comparison: compared }] }
+
+  // Each period is finished before the next is checked, so a refusal is of the earliest.
+  var in_order = List<Period>()
+  for span in year.cut_before(dated.map(deal => deal.day)) {
+    compared = comparison.compare(
+      register_for(span, register, dated, accruals),
+      max_named,
+    ) catch e {
+      fail Mistake.in_period(dates.write(span.first), match e {
+        Mistake(mistake) => mistake.message()
+        ClosedLoop(closed) => closed.message()
+      })
+    }
+
+    in_order.push(Period { span, comparison: compared })
+  }
+
+  Periods { year, in_order }
 }

@@ -2,7 +2,10 @@
 import json
 import system { FakeDisk, FakeEnv, FakeLog, FakeStdout }
 import ./main
+import ./register { Deal, Money }
 import ./samples { sample }
+
+const examples = embed "../examples/"
 
 with Env = FakeEnv.new(),
   Fs, Disk = FakeDisk.new(),
@@ -91,4 +94,97 @@ test "interim results need a year, even if there are none" {
   register.companies[0].profit_to = Map()
   expect refusal_of(register) == "`profit_to` needs a `year`"
   expect run(json.encode(register).replace(`"profit_to":{}`, `"profit_to":null`)) == 1
+}
+
+fn example(file: Str) -> [u8] {
+  (_, contents) =
+    examples.first_where(((name, _)) => name == file) else panic("there's such a file")
+  contents
+}
+
+test "the examples' reports" {
+  name = each("takeover", "interim_results", "founder_shares", "four_days")
+  expect run(example("{name}.json")) == 0 and Stdout.out == example("{name}.txt")
+}
+
+fn with_deals(companies: Str, entries: [Str]) -> Register {
+  opening = `{"deals": [` + entries.join(", ") + `], "parent"`
+  json.decode_strict<Register>(json.encode(in_2026(companies)).replace(`{"parent"`, opening))
+}
+
+const nearly_closed = "Harbor; Mills: Harbor 10, Foods 90; Foods: Mills 100"
+const oversale = `{"date": "2026-04-01", "company": "Mills", "bought": {"Harbor": -11}}`
+const closing = `{"date": "2026-03-01", "company": "Mills", "bought": {"Harbor": -10, "Foods": 10}}`
+
+test "a holding below zero is refused, though a later deal mends it" {
+  later = `{"date": "2026-05-01", "company": "Mills", "bought": {"Harbor": 5, "Foods": -5}}`
+  expect refusal_of(with_deals(nearly_closed, [later, oversale]))
+    == "in the period from 2026-04-01: Mills: Harbor's holding of its ordinary shares is below zero"
+}
+
+test "holdings above one hundred percent are refused, even for one day" {
+  register = with_deals(nearly_closed, [
+    `{"date": "2026-06-01", "company": "Mills", "bought": {"Harbor": 20}}`,
+    `{"date": "2026-06-02", "company": "Mills", "bought": {"Foods": -20}}`,
+  ])
+  expect refusal_of(register)
+    == "in the period from 2026-06-01: Mills: holdings of its ordinary shares are above 100%"
+}
+
+test "a loop that's closed for a while is refused, ahead of any later mistake" {
+  reopening = `{"date": "2026-03-09", "company": "Mills", "bought": {"Harbor": 10, "Foods": -10}}`
+  expect refusal_of(with_deals(nearly_closed, [each(reopening, oversale), closing]))
+    == "in the period from 2026-03-01: a loop has no outside owner: Mills, Foods"
+}
+
+test "a deal has to be on a real date in the year" {
+  date = each("2027-01-01", "2025-12-31", "2026-02-29")
+  deal = `{"date": "DATE", "company": "Mills", "bought": {"Harbor": -1}}`.replace("DATE", date)
+  expect refusal_of(with_deals(nearly_closed, [deal])).contains(date)
+}
+
+test "every name in a deal has to be known, even if no shares move" {
+  (fields, reason) = each(
+    (`"company": "Q"`, "Q, which isn't a listed company"),
+    (`"company": "P", "bought": {"Q": 0}`, "Q, which isn't a listed company"),
+    (`"company": "P", "class": "founder"`, "founder shares, which P doesn't have"),
+  )
+  expect refusal_of(with_deals("P", [`{"date": "2026-05-01", ` + fields + "}"]))
+    == "the deal on 2026-05-01 names {reason}"
+}
+
+test "a cancellation has to leave enough shares" {
+  (cancelled, reason) = each(
+    ("41", "holdings of its ordinary shares are above 100%"),
+    ("101", "its issued ordinary shares are below zero"),
+  )
+  deal = `{"date": "2026-12-31", "company": "A", "new_shares": -N}`.replace("N", cancelled)
+  expect refusal_of(with_deals("P; A: P 60", [deal]))
+    == "in the period from 2026-12-31: A: {reason}"
+  expect refusal_of(with_deals("P; A", [deal.replace(cancelled, "100")]))
+    == "in the period from 2026-12-31: A: none of its shares has a right to profit"
+}
+
+test "a deal on the first day doesn't excuse the opening holdings" {
+  sale = `{"date": "2026-01-01", "company": "A", "bought": {"B": -1}}`
+  register = with_deals(each("P; A: B 100; B: A 100", "P; A: B 101; B"), [sale])
+  expect refusal_of(register).starts_with("at the opening on 2026-01-01: ")
+}
+
+test "a period's profit has to fit in 64 bits, but a row for the year needn't" {
+  var register = with_deals("P; A: P 60", [
+    `{"date": "2026-02-01", "company": "A", "bought": {"P": -60}}`,
+    `{"date": "2026-03-01", "company": "A", "bought": {"P": 60}}`,
+  ])
+  most = Money.units(Int.max_value())
+  register.companies[1].profit = most
+  register.companies[1].profit_to = Map.of_pairs([("2026-01-31", most), ("2026-02-28", 0)])
+  expect report_on(register).contains("337  184,467,440,737,095,516.14")
+  register.companies[1].profit_to = Map.of_pairs([("2026-01-31", most), ("2026-02-28", -1)])
+  expect refusal_of(register)
+    == "in the period from 2026-02-01: A: its profit in cents doesn't fit in 64 bits"
+}
+
+test "deals need a year, even if there are none" {
+  expect refusal_of(Register { ..sample("P"), deals: List<Deal>() }) == "`deals` needs a `year`"
 }

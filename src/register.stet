@@ -30,7 +30,21 @@ pub Company is Json { null_is_none = false }
 // Dates are kept as they're written, so that a refusal can quote one that isn't real.
 pub data Year { first: Text, last: Text }
 
-pub data Register { parent: Name, companies: List<Company>, year: Year? = none }
+// A sale is a negative `bought`, and a cancellation a negative `new_shares`.
+pub data Deal {
+  date: Text,
+  company: Name,
+  class: Name = "ordinary",
+  bought: Map<Name, Int> = Map(),
+  new_shares: Int = 0,
+}
+
+pub data Register {
+  parent: Name,
+  companies: List<Company>,
+  year: Year? = none,
+  deals: List<Deal>? = none,
+}
 
 pub Register is Json { null_is_none = false }
 
@@ -47,7 +61,14 @@ pub type Mistake =
   | backward_year(first: Text, last: Text)
   | misdated_interim(company: Text, date: Text)
   | too_much_profit(company: Text)
+  | deal_outside_year(date: Text)
+  | unknown_in_deal(date: Text, name: Text)
+  | unknown_class_in_deal(date: Text, company: Text, class: Text)
+  | held_below_zero(company: Text, class: Text, holder: Text)
+  | issued_below_zero(company: Text, class: Text)
+  | too_many_shares(company: Text, class: Text)
   | at_opening(first: Text, reason: Text)
+  | in_period(first: Text, reason: Text)
 
 pub fn Mistake.message(self) -> Text {
   match self {
@@ -66,7 +87,17 @@ pub fn Mistake.message(self) -> Text {
     :misdated_interim(company, date) =>
       "{company}: its interim result for {date} has to be in the year, and before its last day"
     :too_much_profit(company) => "{company}: its profit in cents doesn't fit in 64 bits"
+    :deal_outside_year(date) => "the deal on {date} is outside the year"
+    :unknown_in_deal(date, name) => "the deal on {date} names {name}, which isn't a listed company"
+    :unknown_class_in_deal(date, company, class) =>
+      "the deal on {date} names {class} shares, which {company} doesn't have"
+    :held_below_zero(company, class, holder) =>
+      "{company}: {holder}'s holding of its {class} shares is below zero"
+    :issued_below_zero(company, class) => "{company}: its issued {class} shares are below zero"
+    :too_many_shares(company, class) =>
+      "{company}: it has issued more than {Int.max_value()} {class} shares"
     :at_opening(first, reason) => "at the opening on {first}: {reason}"
+    :in_period(first, reason) => "in the period from {first}: {reason}"
   }
 }
 
@@ -92,7 +123,8 @@ spec fn Register.lists(self, name: Text) -> Bool {
 }
 
 spec fn Register.lacks_year(self) -> Bool {
-  @year is none and any company in @companies { company.profit_to is not none }
+  @year is none
+    and (@deals is not none or any company in @companies { company.profit_to is not none })
 }
 
 // Whether the register has none of the mistakes above that show before its dates are read.
@@ -161,7 +193,7 @@ fn Company.check(self, companies: Set<Text>) {
   if @total_rights(class => class.profit_weight) == 0 { fail Mistake.no_profit_rights(@name) }
 }
 
-fn Register.check(self) {
+pub fn Register.check(self) {
   claim succeeds == @is_valid()
 
   var names = Set<Text>()
@@ -179,6 +211,7 @@ fn Register.check(self) {
 
   if not names.has(@parent) { fail Mistake.unknown_parent(@parent) }
   for company in @companies { company.check(names) }
+  if @year is none and @deals is not none { fail Mistake.needs_year("deals") }
   if @year is none and @companies.any(company => company.profit_to is not none) {
     fail Mistake.needs_year("profit_to")
   }
