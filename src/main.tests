@@ -101,9 +101,7 @@ fn sections_for(register: Register, max_named: Int = 10) -> List<List<Row>> {
   Fs.files["in"] = json.encode(register).into_bytes()
   Env.arguments = ["--causes", "{max_named}", "in"]
   expect main() == 0 and Log.lines.is_empty()
-  Stdout.out.utf8_lossy().split_text("\n\n").map(section => section.lines().map(line => {
-    line.split_text("  ").filter(cell => not cell.is_blank()).map(cell => "{cell.trim()}")
-  }))
+  model.cut_up(Stdout.out.utf8_lossy())
 }
 
 test "a report is about the parent, wherever that's listed" {

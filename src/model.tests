@@ -8,6 +8,13 @@ const old_max_steps = 3
 // A line of the report, cut into its cells.
 pub type Row = List<Text>
 
+// Cuts a report into sections, lines and cells.
+pub fn cut_up(report: Str) -> List<List<Row>> {
+  report.split_text("\n\n").map(section => section.lines().map(line => {
+    line.split_text("  ").filter(cell => not cell.is_blank()).map(cell => "{cell.trim()}")
+  }))
+}
+
 // How much of one right each company has in all, and `held[company][holder]` of it.
 type Table { totals: List<Int>, held: List<List<Int>> }
 
@@ -180,18 +187,56 @@ fn Model.stakes_table(self) -> List<Row> {
   rows
 }
 
-fn Model.profit_row(self, label: Str, companies: [Int]) -> Row {
-  profit = companies.sum(company => i128(@register.companies[company].profit.units))
-  outside = companies.sum(company => @outside_cents(company, @stakes[company]))
-  old_outside = companies.sum(company => @outside_cents(company, @old_stake(company)))
+// Cents of profit, of the outsiders' portion, and of their old portion.
+fn Model.cents(self, company: Int) -> [i128; 3] {
   [
-    label,
+    i128(@register.companies[company].profit.units),
+    @outside_cents(company, @stakes[company]),
+    @outside_cents(company, @old_stake(company)),
+  ]
+}
+
+fn sum_cells(parts: [[i128; 3]]) -> Row {
+  profit = parts.sum(cents => cents[0])
+  outside = parts.sum(cents => cents[1])
+  old_outside = parts.sum(cents => cents[2])
+  [
     amount(profit),
     amount(profit - outside),
     amount(outside),
     amount(old_outside),
     amount_change(outside - old_outside),
   ]
+}
+
+fn Model.profit_row(self, label: Str, companies: [Int]) -> Row {
+  [Text(label)] + sum_cells(companies.map(company => @cents(company)))
+}
+
+// One of a year's tables, from each period's days and model. It's none if it has no rows.
+pub fn year_table(title: Str, periods: [(Int, Model)], is_controlled: Bool) -> List<Row>? {
+  var rows: List<Row> = [
+    [title],
+    ["Company", "Days", "Profit", "Parent", "Outsiders", "Old outsiders", "Change"],
+  ]
+  var all_parts = List<[i128; 3]>()
+  for company in periods[0].1.everyone() {
+    var days = 0, parts = List<[i128; 3]>()
+    for (length, period) in periods {
+      if period.controlled().has(company) != is_controlled { continue }
+      days += length
+      parts.push(period.cents(company))
+    }
+
+    if days > 0 {
+      rows.push([periods[0].1.name(company), "{days}"] + sum_cells(parts))
+    }
+
+    all_parts.append(parts)
+  }
+
+  if all_parts.is_empty() { return none }
+  rows + [[Text("Total")] + sum_cells(all_parts)]
 }
 
 fn Model.profit_table(self, title: Str, companies: [Int]) -> List<Row> {

@@ -1,9 +1,12 @@
 // These tests run the real main on registers that have a year.
 import json
+import random
 import system { FakeDisk, FakeEnv, FakeLog, FakeStdout }
 import ./main
+import ./model
 import ./register { Deal, Money }
 import ./samples { sample }
+import ./year_model { DayOfYear, YearSketch }
 
 const examples = embed "../examples/"
 
@@ -187,4 +190,67 @@ test "a period's profit has to fit in 64 bits, but a row for the year needn't" {
 
 test "deals need a year, even if there are none" {
   expect refusal_of(Register { ..sample("P"), deals: List<Deal>() }) == "`deals` needs a `year`"
+}
+
+test "a year's report, or the date of its refusal, matches a slow model's" (sketch: YearSketch) {
+  register = sketch.register()
+  if year_model.first_refused_date(register) is some(date) {
+    expect refusal_of(register).contains(" {date}: ")
+    return
+  }
+
+  expected = year_model.periods_of(register)
+  report = report_on(register)
+  (tables, _) = report.cut_text("\nPeriod ")
+  expect model.cut_up(tables) == year_model.year_tables(expected)
+  expect report[tables.size..]
+    == expected.map(period => "\n{period.heading}\n\n{report_on(period.register)}").join("")
+}
+
+fn outcome_of(register: Register) -> (u8, Text, List<Text>) {
+  exit_code = run(json.encode(register))
+  (exit_code, Stdout.out.utf8_lossy(), Log.lines)
+}
+
+test "the order of the deals, and of the holders in each, changes nothing" (
+  sketch: YearSketch,
+  seed: Int,
+) {
+  register = sketch.register()
+  var shuffled: List<Deal> = register.deals else [], rng = random.new(seed)
+  rng.shuffle(edit shuffled)
+  for edit deal in shuffled {
+    deal.bought = Map.of(deal.bought.entry_list().reversed(), entry => (entry.key, entry.value))
+  }
+
+  expect outcome_of(Register { ..register, deals: shuffled }) == outcome_of(register)
+}
+
+test "new holders of the parent are named in one order, whichever deal comes first" {
+  by_a = `{"date": "2026-05-01", "company": "P", "bought": {"A": 5}}`
+  by_b = by_a.replace(`"A"`, `"B"`)
+  register = with_deals("P; B: P 60; A: P 60", each([by_a, by_b], [by_b, by_a]))
+  expect report_on(register).contains("Shares in the parent held by A, B change no stake")
+}
+
+// Each period's table of stakes and control.
+fn stake_tables(register: Register) -> List<Text> {
+  report_on(register)
+    .split_text("\n\n")
+    .filter(section => section.starts_with("Stakes of"))
+    .map(section => Text(section))
+}
+
+test "a deal changes no stake and no control before its date" (sketch: YearSketch, day: DayOfYear) {
+  register = YearSketch { ..sketch, is_careful: true }.register()
+  earlier = (register.deals else []).filter(deal => deal.date <= year_model.calendar[day])
+  without_later = Register { ..register, deals: earlier }
+
+  // The test against the model checks that these are refused.
+  if [register, without_later].any(each => year_model.first_refused_date(each) is not none) {
+    return
+  }
+
+  expected = stake_tables(without_later)
+  expect stake_tables(register)[..expected.size] == expected
 }
