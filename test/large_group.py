@@ -26,11 +26,22 @@ def rows(section):
     return {cells[0]: cells[1:] for cells in map(str.split, section.splitlines()[2:])}
 
 
-def check(size, holders_of, seconds=None):
-    companies = [company(0, [])] + [company(n, holders_of(n)) for n in range(1, size)]
-    Path("group.json").write_text(json.dumps({"parent": "C0", "companies": companies}))
+def group(size, holders_of):
+    return [company(0, [])] + [company(n, holders_of(n)) for n in range(1, size)]
+
+
+def run(register, seconds=None):
+    Path("group.json").write_text(json.dumps(register))
     command = [os.environ["PROGRAM"], "group.json"]
-    report = subprocess.check_output(command, text=True, timeout=seconds)
+    return subprocess.check_output(command, text=True, timeout=seconds)
+
+
+def check(size, holders_of, seconds=None):
+    companies = group(size, holders_of)
+    check_report(run({"parent": "C0", "companies": companies}, seconds), companies)
+
+
+def check_report(report, companies):
     stake_table, *profit_tables, explanations = report.split("\n\n")
     stake_rows = rows(stake_table)
     stakes = {"C0": Fraction(1)} | {name: Fraction(cells[-1]) for name, cells in stake_rows.items()}
