@@ -7,11 +7,9 @@ fn january(days: Int, profit: Money, interims: List<(Int, Money)> = []) -> Accru
   Accrual.of(Company { name: "A", profit, profit_to, classes: [] }, year)
 }
 
-fn Accrual.daily(self) -> List<Money> {
-  List.filled_by(@year.days(), at => @during(Span {
-    first: @year.first + at,
-    last: @year.first + at,
-  }))
+fn Accrual.daily(take self) -> List<Money> {
+  var accrual = self
+  List.filled_by(accrual.year.days(), at => accrual.book_through(accrual.year.first + at))
 }
 
 test "the running total is rounded, with ties to even" {

@@ -87,6 +87,13 @@ spec fn Comparison.has_stakes_of(self, group: Group) -> Bool {
   @parent == group.parent and ownership.are_exact(group, @companies.map(figures => figures.stake))
 }
 
+// Whether the stakes are exact, and control is by votes, for this register's share classes.
+pub spec fn Comparison.is_of(self, register: Register) -> Bool {
+  any group: Group {
+    group.describes(register) and @has_stakes_of(group) and @has_control_of(group)
+  }
+}
+
 // `max_named` is how many chains and loops to name for each company.
 pub fn compare(register: Register, max_named: Int) -> Comparison {
   claim if succeeds {
@@ -106,11 +113,7 @@ pub fn compare(register: Register, max_named: Int) -> Comparison {
   }
 
   // Those stakes are exact, and control is by votes, at the percentages of the share classes.
-  claim if succeeds {
-    any group: Group {
-      group.describes(register) and result.has_stakes_of(group) and result.has_control_of(group)
-    }
-  }
+  claim if succeeds { result.is_of(register) }
 
   // Each company's causes account for the whole change in its stake.
   claim if succeeds {

@@ -4,7 +4,13 @@ import ./register { Mistake, Year }
 
 pub type Day = time.DayNumber
 
+pub spec fn is_written_as(day: Int, written: Str) -> Bool {
+  Date.parse(written) is some(date) and date.day_number() == day
+}
+
 pub fn read(written: Str) -> Day {
+  claim if succeeds { is_written_as(result, written) }
+
   date = Date.parse(written) else fail Mistake.not_a_date(written)
   date.day_number()
 }
@@ -15,6 +21,10 @@ pub fn write(day: Day) -> Text { "{Date.from_day_number(day)}" }
 pub data Span { first: Day, last: Day } where first <= last
 
 pub fn Span.of(year: Year) -> Span {
+  claim if succeeds {
+    is_written_as(result.first, year.first) and is_written_as(result.last, year.last)
+  }
+
   first = read(year.first)
   last = read(year.last)
   if last < first { fail Mistake.backward_year(year.first, year.last) }
@@ -23,10 +33,41 @@ pub fn Span.of(year: Year) -> Span {
 
 pub fn Span.days(self) -> Int { @last - @first + 1 }
 
+// Whether each day of this span is in exactly one of `parts`, which are in order.
+pub spec fn Span.is_cut_into(self, parts: [Span]) -> Bool {
+  parts.size > 0
+    and parts[0].first == @first
+    and parts[parts.size - 1].last == @last
+    and every at in 1..parts.size { parts[at].first == parts[at - 1].last + 1 }
+}
+
 // Cuts the span before each of these days of it, which may come in any order and more than once.
 pub fn Span.cut_before(self, days: [Day]) -> List<Span> {
+  claim @is_cut_into(result)
+  claim every span in result { span.first == @first or days.has(span.first) }
+
+  // No span runs on past one of the days.
+  claim every span in result {
+    every day in days { day <= span.first or day > span.last }
+  }
+
   var spans = List<Span>(), first = @first
-  for day in days.sorted() {
+  in_order = days.sorted()
+  for at, day in in_order {
+    invariant if spans.is_empty() {
+      first == @first
+    } else {
+      spans[0].first == @first and spans[spans.size - 1].last + 1 == first
+    }
+
+    invariant every later in 1..spans.size { spans[later].first == spans[later - 1].last + 1 }
+    invariant first == @first or days.has(first)
+    invariant every done in 0..at { in_order[done] <= first }
+    invariant every span in spans { span.first == @first or days.has(span.first) }
+    invariant every span in spans {
+      every other in in_order { other <= span.first or other > span.last }
+    }
+
     if day <= first { continue }
     spans.push(Span { first, last: day - 1 })
     first = day

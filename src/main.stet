@@ -36,7 +36,16 @@ fn report_on(register: Register, max_named: Int) -> Text {
 fn main() -> u8 {
   // Only a register that passed its checks is compared, and the report is written from that.
   claim before comparison.compare(given, _) {
-    last Register.read returned checked and identical(checked, given)
+    last Register.check(checked) returned _ and identical(checked, given)
+  }
+
+  // That's the register that was read, unless it has a year, which is compared period by period.
+  claim before comparison.compare(given, _) {
+    last Register.read returned checked and (checked.year is not none or identical(checked, given))
+  }
+
+  claim before periods.compare(given, year, _) {
+    last Register.read returned checked and identical(checked, given) and checked.year == year
   }
 
   claim before report.write(written) {

@@ -1,10 +1,10 @@
 // Compares each period of a year by itself, and adds up each company's periods.
 import ./accrual { Accrual }
 import ./comparison { Comparison, Totals }
-import ./dates { Span }
+import ./dates { Day, Span }
 import ./deals { Changes, DatedDeal }
 import ./group { ClosedLoop, Group }
-import ./register { Company, Mistake, Register, Year }
+import ./register { Company, Mistake, Money, Register, Year }
 
 pub data Period { span: Span, comparison: Comparison }
 pub data Periods { year: Span, in_order: List<Period> }
@@ -12,8 +12,31 @@ pub data Periods { year: Span, in_order: List<Period> }
 // One company's line in one of the year's two tables.
 pub data YearRow { days: Int, totals: Totals }
 
+// The cents of a company's profit that a period gives to the parent and to outsiders.
+spec fn Period.shared_out(self, company: Int) -> Int {
+  figures = @comparison.companies.get(company) else return 0
+  figures.portions.parent.units + figures.portions.outside.units
+}
+
+spec fn Period.has_control(self, company: Int) -> Bool {
+  @comparison.companies.get(company) is some(figures) and figures.is_controlled
+}
+
+spec fn Periods.shared_out(self, company: Int, is_controlled: Bool) -> Int {
+  @in_order.sum(period => if period.has_control(company) == is_controlled {
+    period.shared_out(company)
+  } else {
+    0
+  })
+}
+
 // Adds up the periods in which a company was controlled, or those in which it wasn't.
 pub fn Periods.row(self, company: Int, is_controlled: Bool) -> YearRow {
+  claim result.totals.parent + result.totals.outside == @shared_out(company, is_controlled)
+
+  // A row with no days, which the report leaves out, has no cents either.
+  claim if result.days == 0 { result.totals == Totals {} }
+
   var days = 0, totals = Totals {}
   for period in @in_order {
     figures = period.comparison.companies[company]
@@ -26,51 +49,142 @@ pub fn Periods.row(self, company: Int, is_controlled: Bool) -> YearRow {
   YearRow { days, totals }
 }
 
-// A register with no year, which has one period's holdings and profits.
-fn register_for(
-  period: Span,
+// Whether `register` has the opening holdings plus the deals up to `day`.
+spec fn has_holdings_on(
+  register: Register,
+  day: Int,
   opening: Register,
   dated: [DatedDeal],
-  accruals: [Accrual],
-) -> Register {
-  changes = Changes.through(dated, period.first)
-  var companies = List<Company>()
-  for at, company in opening.companies {
-    companies.push(Company {
-      name: company.name,
-      profit: accruals[at].during(period),
-      classes: company.classes.map(class => changes.apply(company.name, class)),
-    })
+) -> Bool {
+  register.parent == opening.parent
+    and register.companies.size == opening.companies.size
+    and every at, company in register.companies {
+      is_company_on(company, day, opening.companies[at], dated)
+    }
+}
+
+spec fn is_company_on(company: Company, day: Int, opening: Company, dated: [DatedDeal]) -> Bool {
+  company.name == opening.name
+    and company.classes.size == opening.classes.size
+    and every at, class in company.classes {
+      deals.is_class_on(class, day, opening.name, opening.classes[at], dated)
+    }
+}
+
+// Whether the period's stakes and control are those of the holdings on its first day.
+spec fn Period.follows(self, opening: Register, dated: [DatedDeal]) -> Bool {
+  any register: Register {
+    has_holdings_on(register, @span.first, opening, dated) and @comparison.is_of(register)
+  }
+}
+
+// A register with no year, which has the holdings on `day`, and these profits.
+fn register_on(day: Day, opening: Register, dated: [DatedDeal], profits: [Money]) -> Register {
+  claim if succeeds { has_holdings_on(result, day, opening, dated) }
+  claim if succeeds {
+    every at, company in result.companies { company.profit == profits[at] }
   }
 
-  register = Register { parent: opening.parent, companies }
+  changes = Changes.through(dated, day)
+  var companies = List<Company>()
+  for at, company in opening.companies {
+    invariant companies.size == at and every done, each in companies {
+      each.profit == profits[done] and is_company_on(each, day, opening.companies[done], dated)
+    }
+
+    classes = company.classes.map(class => changes.apply(company.name, class))
+    companies.push(Company { name: company.name, profit: profits[at], classes })
+  }
+
+  Register { parent: opening.parent, companies }
+}
+
+// Periods have to be compared in order, since each takes its profits from `accruals`.
+fn compare_period(
+  span: Span,
+  opening: Register,
+  dated: [DatedDeal],
+  edit accruals: List<Accrual>,
+  max_named: Int,
+) -> Period {
+  require accruals.size == opening.companies.size
+  claim accruals.size == (old accruals).size
+  claim if succeeds { result.span == span and result.follows(opening, dated) }
+  claim if succeeds {
+    every at, accrual in accruals {
+      accrual.has_booked(result.shared_out(at), span.last, (old accruals)[at])
+    }
+  }
+
+  var profits = List<Money>()
+  for done, edit accrual in accruals {
+    invariant profits.size == done and every at, profit in profits {
+      accruals[at].has_booked(profit.units, span.last, (old accruals)[at])
+    }
+
+    profits.push(accrual.book_through(span.last))
+  }
+
+  register = register_on(span.first, opening, dated, profits)
   register.check()
-  register
+  Period { span, comparison: comparison.compare(register, max_named) }
 }
 
 // Takes a register that has passed `Register.read`'s checks, and its year.
 pub fn compare(register: Register, written: Year, max_named: Int) -> Periods {
+  // A company's two rows for the year share out all of its profit, and no more.
+  claim if succeeds {
+    every at, company in register.companies {
+      result.shared_out(at, true) + result.shared_out(at, false) == company.profit.units
+    }
+  }
+
+  // Each day is in one period.
+  claim if succeeds {
+    result.year.is_cut_into(result.in_order.map(period => period.span))
+  }
+
+  // No deal falls after a period's first day and inside it, and each period's stakes and control
+  // come from the deals up to that day.
+  claim if succeeds {
+    any dated: [DatedDeal] {
+      deals.are_those_of(dated, register) and every period in result.in_order {
+        period.follows(register, dated)
+          and every deal in dated { deal.day <= period.span.first or deal.day > period.span.last }
+      }
+    }
+  }
+
   year = Span.of(written)
   dated = deals.read(register, year)
-  accruals = register.companies.map(company => Accrual.of(company, year))
+  var accruals = register.companies.map(company => Accrual.of(company, year))
 
   // No period has the opening holdings if there's a deal on the first day.
   _ = Group.of(register) catch closed { fail Mistake.at_opening(written.first, closed.message()) }
 
   // Each period is finished before the next is checked, so a refusal is of the earliest.
   var in_order = List<Period>()
-  for span in year.cut_before(dated.map(deal => deal.day)) {
-    compared = comparison.compare(
-      register_for(span, register, dated, accruals),
-      max_named,
-    ) catch e {
+  spans = year.cut_before(dated.map(deal => deal.day))
+  for done, span in spans {
+    invariant in_order.size == done and every at, period in in_order {
+      period.span == spans[at] and period.follows(register, dated)
+    }
+
+    invariant accruals.size == register.companies.size and every at, accrual in accruals {
+      accrual.year == year
+        and accrual.profit == register.companies[at].profit
+        and in_order.sum(period => period.shared_out(at)) == accrual.booked.units
+        and if done == spans.size { accrual.booked == accrual.profit }
+    }
+
+    period = compare_period(span, register, dated, edit accruals, max_named) catch e {
       fail Mistake.in_period(dates.write(span.first), match e {
         Mistake(mistake) => mistake.message()
         ClosedLoop(closed) => closed.message()
       })
     }
 
-    in_order.push(Period { span, comparison: compared })
+    in_order.push(period)
   }
 
   Periods { year, in_order }
