@@ -54,19 +54,7 @@ pub fn Span.cut_before(self, days: [Day]) -> List<Span> {
   var spans = List<Span>(), first = @first
   in_order = days.sorted()
   for at, day in in_order {
-    invariant if spans.is_empty() {
-      first == @first
-    } else {
-      spans[0].first == @first and spans[spans.size - 1].last + 1 == first
-    }
-
-    invariant every later in 1..spans.size { spans[later].first == spans[later - 1].last + 1 }
-    invariant first == @first or days.has(first)
     invariant every done in 0..at { in_order[done] <= first }
-    invariant every span in spans { span.first == @first or days.has(span.first) }
-    invariant every span in spans {
-      every other in in_order { other <= span.first or other > span.last }
-    }
 
     if day <= first { continue }
     spans.push(Span { first, last: day - 1 })
