@@ -32,4 +32,5 @@ None.
 - A date with a deal starts a period even if its deals change nothing. A name in a deal has to be known even if it buys no shares.
 - An empty `deals` or `profit_to` needs a `year` too, and none of the three may be null. Dates run from 0000-01-01 to 9999-12-31.
 - Opening holdings are refused even if a deal on the year's first day would mend them, and the message gives that day. Mistakes in dates and in deals' names are reported before those of any period.
+- Counts of days have commas, like other numbers, as in 1,096 days.
 - A company's row for the year adds up its periods' rounded figures, so splitting a period can move a cent between the parent and outsiders.

@@ -1,6 +1,6 @@
 # crosshold
 
-Works out exactly how much of each company a parent owns, even when subsidiaries own one another. It compares that with an older Python calculation, which follows chains of holdings for only three steps, and names the chains and loops behind each difference.
+Works out exactly how much of each company a parent owns, even when subsidiaries own one another. It compares that with an older Python calculation, which follows chains of holdings for only three steps, and names the chains and loops behind each difference. If shares change hands during the year, it shares the profit period by period.
 
     stet build
     tmp/main examples/harbor.json
@@ -44,6 +44,21 @@ Votes that are suspended by law can be entered as a class with no votes: put tho
 
 A random group of 10,000 companies with scattered cross holdings took 2 seconds, and one of 30,000 took 17 seconds and 1.2 GB. Time grows steeply as loops tangle together, since the exact fractions run to thousands of digits: with three random holders each, 200 companies took half a second, and 450 took 21. slow/tangled_groups.py holds such groups to a minute each.
 
+## A year with deals
+A register may also have a `year`, which includes both of its dates and may have any length, and `deals` in that year:
+```json
+"year": {"first": "2026-01-01", "last": "2026-12-31"},
+"deals": [{"date": "2026-10-01", "company": "Ferries", "class": "ordinary",
+           "bought": {"Harbor": 400, "Mills": -50}, "new_shares": 100}]
+```
+- **Deals.** The classes give the opening holdings. From the start of its date, a deal adds `bought` to each named holding (negative for a sale), and `new_shares` to the class's issued shares (negative for a cancellation). `class` defaults to ordinary, `bought` to none and `new_shares` to 0. Deals come in any order, and for those of one date only the combined result counts. Gains on deals aren't worked out.
+- **Periods.** The year's first day starts a period, and so does every other date with a deal.
+- **Profit.** `profit` is for the whole year. A company may also give interim results, such as `"profit_to": {"2026-06-30": -43000}`: its profit from the year's start through each date. They start no period. Between known figures, profit accrues evenly by day. The profit through each period's last day is rounded to the nearest cent, with ties to even, and the period has that figure less the previous period's.
+- **The report** begins with the two profit tables for the year. A company's row in the first adds up the periods in which it was controlled, and its row in the second the others. Then each period has a whole report of its own, as in [examples/takeover.txt](examples/takeover.txt).
+- **Refused** are `deals` or `profit_to` without a `year`, a year that ends before it begins, a date that isn't a real YYYY-MM-DD, a deal outside the year, an interim date outside it or on its last day, and a deal that names an unknown company, class or holder. So are opening holdings, or any period, that would be refused as a register by itself, and a period with a count of shares below zero. The message gives the first date of the earliest such period.
+
+Each period takes about as long as a register by itself. With deals on 100 dates, 500 companies with scattered cross holdings took 2 seconds. With two random holders each, they took 3 minutes and 740 MB, for a report of 290 MB.
+
 ## What's proved, checked and tested
 The proofs are about the figures that are handed to the report, and about runs that finish. Turning those figures into text is only tested.
 
@@ -55,12 +70,16 @@ The proofs are about the figures that are handed to the report, and about runs t
 **Proved,** for every input that gets past those checks:
 - The parent's and the outsiders' portions of each profit add up to that profit. The parent's is that company's profit times its exact stake, to the nearest cent, with a tie going to the even one. A profit never gives either side a loss.
 - The companies that are marked as controlled are the smallest set that has the parent and every company in which the set holds more than half of the votes. So companies can't vote each other into the group. The group's votes in each company are those that this set holds.
-- Once its JSON is read, a register fails its checks exactly when a class is held above 100%, two companies or two of a company's classes have one name, the parent or a holder isn't listed, a company has no rights to profit, or its votes or profit weights don't fit in 64 bits. Which JSON can be read is only tested.
-- A register that passes those checks is refused exactly when some of its companies hold all of one another's rights to profit. Which companies the message names is only tested.
+- Once its JSON is read, a register fails its checks exactly when a class is held above 100%, two companies or two of a company's classes have one name, the parent or a holder isn't listed, a company has no rights to profit, its votes or profit weights don't fit in 64 bits, or there are deals or interim results without a year. Which JSON can be read is only tested.
+- A register without a year that passes those checks is refused exactly when some of its companies hold all of one another's rights to profit. Which companies the message names is only tested.
 - The stakes on a company's lines of causes, with any line for the rest, add up to its new stake less its old one. That the routes are real and the largest, that each carries the stake shown, and that their cents add up, is only tested.
+- Each day of a year is in exactly one period, and the parent's and outsiders' portions in a company's two rows for the year add up to its `profit`. That each period gets the right part of that profit, and that each row has the right periods' days and other columns, is only tested.
+- A period's stakes and control are those of the opening holdings plus the deals up to its first day, and no deal falls later in it. Those holdings don't depend on later deals, or on the order of the deals. That the order changes nothing else in the report, such as the order of names, is only tested.
 - Adding, subtracting, multiplying and dividing fractions is exact.
 
 **Only tested,** besides: the old stakes and old outsiders' profit, which come from Python; the report's totals; and its note on shares in the parent. On generated groups of six companies, with two classes of shares and the parent anywhere in the list, every cell of the printed report is compared with a slow model that works from the share classes (src/model.tests). A script checks the stakes and portions that the built program prints for 3,000 companies.
 
+Which years, deals and periods are refused, and the date in the message, are only tested too. Generated years of six days are compared with a slow model (src/year_model.tests), and a script checks every period of a year with 500 companies and deals on 100 dates.
+
 ## The code
-legacy/chain_ownership.py is the older module, which src/legacy.stet calls in a sandbox. src/comparison.stet joins up the other modules, and is the place to start reading. [NOTES.md](NOTES.md) has the finer rules.
+legacy/chain_ownership.py is the older module, which src/legacy.stet calls in a sandbox. src/comparison.stet joins up the other modules, and is the place to start reading. src/periods.stet calls it for each period of a year. [NOTES.md](NOTES.md) has the finer rules.
