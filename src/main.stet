@@ -1,8 +1,9 @@
-// crosshold [--causes N] REGISTER
+// crosshold [--causes N] [--thousands] REGISTER
 import cli
 import io
 import json
 import system
+import ./amounts { Unit }
 import ./comparison
 import ./group { ClosedLoop }
 import ./periods
@@ -16,6 +17,7 @@ type Positive = Int where it >= 1
 data Options {
   register: cli.File,     // a JSON file of the companies and their share classes
   causes: Positive = 10,  // name at most N chains and loops for each company
+  thousands: Bool,        // show amounts of money in whole thousands
 }
 
 Options is cli.Cli { register as "REGISTER" }
@@ -28,9 +30,9 @@ fn complain(exit_code: u8, message: Str) -> u8 {
   io.report(exit_code, "crosshold: {system.unquoted_line(message)}")
 }
 
-fn report_on(register: Register, max_named: Int) -> Text {
-  year = register.year else return report.write(comparison.compare(register, max_named))
-  report.write_year(periods.compare(register, year, max_named))
+fn report_on(register: Register, max_named: Int, unit: Unit) -> Text {
+  year = register.year else return report.write(comparison.compare(register, max_named), unit)
+  report.write_year(periods.compare(register, year, max_named), unit)
 }
 
 fn main() -> u8 {
@@ -48,17 +50,18 @@ fn main() -> u8 {
     last Register.read returned checked and identical(checked, given) and checked.year == year
   }
 
-  claim before report.write(written) {
+  claim before report.write(written, _) {
     last comparison.compare returned compared and identical(compared, written)
   }
 
-  claim before report.write_year(written) {
+  claim before report.write_year(written, _) {
     last periods.compare returned compared and identical(compared, written)
   }
 
   options = cli.read<Options>("crosshold") catch e { return cli.report(e) }
   source = io.read(options.register.path()) catch e { return complain(unreadable, "{e}") }
-  text = report_on(Register.read(source), options.causes) catch e {
+  unit: Unit = if options.thousands { :thousands } else { :cents }
+  text = report_on(Register.read(source), options.causes, unit) catch e {
     return complain(refused, match e {
       json.Error(malformed) => "{malformed}"
       Mistake(mistake) => mistake.message()

@@ -27,7 +27,7 @@ test "a refused register gets a reason and no figures" {
     ("P; A; A", "A is listed twice"),
   )
   Fs.files["in"] = json.encode(sample(register)).into_bytes()
-  Env.arguments = ["in"]
+  Env.arguments = each(["in"], ["--thousands", "in"])
   expect main() == 1 and Stdout.out == "" and Log.lines == ["crosshold: {reason}"]
 }
 

@@ -5,10 +5,8 @@ import system { FakeDisk, FakeEnv, FakeLog, FakeStdout }
 import ./main
 import ./model
 import ./register { Deal, Money }
-import ./samples { sample }
+import ./samples { example, sample }
 import ./year_model { DayOfYear, YearSketch }
-
-const examples = embed "../examples/"
 
 with Env = FakeEnv.new(),
   Fs, Disk = FakeDisk.new(),
@@ -97,12 +95,6 @@ test "interim results need a year, even if there are none" {
   register.companies[0].profit_to = Map()
   expect refusal_of(register) == "`profit_to` needs a `year`"
   expect run(json.encode(register).replace(`"profit_to":{}`, `"profit_to":null`)) == 1
-}
-
-fn example(file: Str) -> [u8] {
-  (_, contents) =
-    examples.first_where(((name, _)) => name == file) else panic("there's such a file")
-  contents
 }
 
 test "the examples' reports" {

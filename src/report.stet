@@ -1,6 +1,7 @@
 // Writes a comparison, or a year's periods, as text.
 import big { Integer }
 import unicode
+import ./amounts { Unit }
 import ./causes { Route }
 import ./comparison { Comparison, Figures, Totals }
 import ./fraction { Fraction }
@@ -9,6 +10,7 @@ import ./periods { Periods }
 // Writes a count of hundredths, say, with two decimal places, and without its sign.
 fn unsigned_decimal(units: Integer, places: Size) -> Text {
   digits = units.magnitude.decimal().pad_start(places + 1, '0')
+  if places == 0 { return digits.with_commas() }
   point = digits.size - places
   "{digits[..point].with_commas()}.{digits[point..]}"
 }
@@ -22,11 +24,13 @@ fn percent(stake: Fraction) -> Text { "{unsigned_decimal(stake.rounded_part_of(1
 // A change that's too small to show still has its sign.
 fn percent_change(change: Fraction) -> Text { "{sign_mark(change.sign())}{percent(change)}" }
 
-fn amount(cents: Integer) -> Text {
-  "{if cents.negative { "-" } else { "" }}{unsigned_decimal(cents, 2)}"
+fn amount(units: i128, unit: Unit) -> Text {
+  "{if units < 0 { "-" } else { "" }}{unsigned_decimal(Integer.from_i128(units), unit.places)}"
 }
 
-fn amount_change(cents: Integer) -> Text { "{sign_mark(cents.sign())}{unsigned_decimal(cents, 2)}" }
+fn amount_change(units: i128, unit: Unit) -> Text {
+  "{if units > 0 { "+" } else { "" }}{amount(units, unit)}"
+}
 
 fn names(comparison: Comparison, companies: [Int], separator: Str = " > ") -> Text {
   companies.map(company => comparison.companies[company].name).join(separator)
@@ -63,33 +67,37 @@ fn treasury_note(comparison: Comparison) -> Text {
 // `labels` are the cells that come before the amounts.
 data ProfitRow { labels: List<Text>, totals: Totals }
 
-fn ProfitRow.cells(self) -> List<Text> {
-  amounts = [@totals.profit, @totals.parent, @totals.outside, @totals.old_outside]
-  change = Integer.from_i128(@totals.outside - @totals.old_outside)
-  @labels + amounts.map(cents => amount(Integer.from_i128(cents))) + [amount_change(change)]
+fn ProfitRow.cells(self, unit: Unit) -> List<Text> {
+  shown = unit.row(@totals)
+  columns = [shown.profit, shown.parent, shown.outside, shown.old_outside]
+  @labels + columns.map(units => amount(units, unit)) + [amount_change(shown.change, unit)]
 }
 
-fn profit_section(title: Str, headings: List<Text>, companies: [ProfitRow]) -> Text {
+fn profit_section(title: Str, headings: List<Text>, companies: [ProfitRow], unit: Unit) -> Text {
   if companies.is_empty() { return "" }
   var rows: List<List<Text>> = [
     headings + ["Profit", "Parent", "Outsiders", "Old outsiders", "Change"],
   ]
   var totals = Totals {}
   for company in companies {
-    rows.push(company.cells())
+    rows.push(company.cells(unit))
     totals = totals.add(company.totals)
   }
 
   labels = List.filled_by(headings.size, at => if at == 0 { Text("Total") } else { "" })
-  rows.push(ProfitRow { labels, totals }.cells())
+  rows.push(ProfitRow { labels, totals }.cells(unit))
   alignments = [unicode.Align.left] + List.filled(rows[0].size - 1, unicode.Align.right)
   "\n{title}\n{unicode.format_table(rows, alignments)}"
 }
 
 // `rows` gives the companies that are controlled, or those that aren't.
-fn profit_sections(headings: List<Text>, rows: fn(Bool) -> List<ProfitRow>) -> Text {
-  profit_section("Profit of the parent and the companies that it controls", headings, rows(true))
-    + profit_section("Profit of the companies that it doesn't control", headings, rows(false))
+fn profit_sections(headings: List<Text>, unit: Unit, rows: fn(Bool) -> List<ProfitRow>) -> Text {
+  profit_section(
+    "Profit of the parent and the companies that it controls",
+    headings,
+    rows(true),
+    unit,
+  ) + profit_section("Profit of the companies that it doesn't control", headings, rows(false), unit)
 }
 
 fn profit_rows(comparison: Comparison, is_controlled: Bool) -> List<ProfitRow> {
@@ -119,13 +127,13 @@ fn describe(comparison: Comparison, route: Route) -> Text {
   }
 }
 
-fn explanation(comparison: Comparison, company: Figures) -> Text {
+fn explanation(comparison: Comparison, company: Figures, unit: Unit) -> Text {
   var rows = List<List<Text>>()
   for adjustment in company.adjustments() {
     rows.push([
       "",
       percent_change(adjustment.stake),
-      amount_change(Integer.from_i128(adjustment.outside_cents)),
+      amount_change(unit.nearest(adjustment.outside_cents), unit),
       describe(comparison, adjustment.route),
     ])
   }
@@ -133,27 +141,38 @@ fn explanation(comparison: Comparison, company: Figures) -> Text {
   "{company.name}\n{unicode.format_table(rows, [:left, :right, :right])}"
 }
 
-fn causes_section(comparison: Comparison) -> Text {
+fn causes_section(comparison: Comparison, unit: Unit) -> Text {
   changed = comparison.companies.filter(company => company.stake != company.old_stake)
   if changed.is_empty() { return "\nThe old calculation missed nothing.\n" }
   "\nWhat the old {comparison.old_max_steps}-step calculation missed, in stake and in outsiders' profit\n"
-    + changed.map(company => explanation(comparison, company)).join("")
+    + changed.map(company => explanation(comparison, company, unit)).join("")
 }
 
-fn sections(comparison: Comparison) -> Text {
+fn sections(comparison: Comparison, unit: Unit) -> Text {
   stakes_section(comparison)
-    + profit_sections(["Company"], is_controlled => profit_rows(comparison, is_controlled))
-    + causes_section(comparison)
+    + profit_sections(["Company"], unit, is_controlled => profit_rows(comparison, is_controlled))
+    + causes_section(comparison, unit)
+}
+
+table preface(unit: Unit) -> Str {
+  :cents     => ""
+  :thousands => "Amounts are in thousands.\n\n"
 }
 
 // The report on a register without a year.
-pub fn write(comparison: Comparison) -> Text { sections(comparison) }
+pub fn write(comparison: Comparison, unit: Unit) -> Text {
+  preface(unit) + sections(comparison, unit)
+}
 
-pub fn write_year(periods: Periods) -> Text {
-  var text = "Year {periods.year}\n"
-  text += profit_sections(["Company", "Days"], is_controlled => year_rows(periods, is_controlled))
+pub fn write_year(periods: Periods, unit: Unit) -> Text {
+  var text = "{preface(unit)}Year {periods.year}\n"
+  text += profit_sections(
+    ["Company", "Days"],
+    unit,
+    is_controlled => year_rows(periods, is_controlled),
+  )
   for period in periods.in_order {
-    text += "\nPeriod {period.span}\n\n{sections(period.comparison)}"
+    text += "\nPeriod {period.span}\n\n{sections(period.comparison, unit)}"
   }
 
   text

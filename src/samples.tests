@@ -1,6 +1,14 @@
 // Registers for the other tests.
 import ./register { Company, Money, Register, ShareClass }
 
+const examples = embed "../examples/"
+
+pub fn example(file: Str) -> [u8] {
+  (_, contents) =
+    examples.first_where(((name, _)) => name == file) else panic("there's such a file")
+  contents
+}
+
 // Reads "P; A: P 60, B 20; B: A 70", in which P holds 60 of A's 100 shares, and so on. The first
 // company is the parent, and each makes a profit of 1,000.
 pub fn sample(text: Str) -> Register {

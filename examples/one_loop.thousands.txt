@@ -1,0 +1,19 @@
+Amounts are in thousands.
+
+Stakes of Harbor
+Company  Controlled   Group's votes  Old stake  New stake     Change  Exactly
+Mills    yes         1,000 of 1,000   80.0000%   93.0233%  +13.0233%  40/43
+Foods    yes           700 of 1,000   56.0000%   65.1163%   +9.1163%  28/43
+
+Profit of the parent and the companies that it controls
+Company  Profit  Parent  Outsiders  Old outsiders  Change
+Harbor      500     500          0              0       0
+Mills       215     200         15             43     -28
+Foods        86      56         30             38      -8
+Total       801     756         45             81     -36
+
+What the old 3-step calculation missed, in stake and in outsiders' profit
+Mills
+  +13.0233%  -28  loop Mills > Foods > Mills
+Foods
+  +9.1163%  -8  loop Foods > Mills > Foods
