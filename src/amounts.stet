@@ -12,15 +12,33 @@ pub fn Unit.nearest(self, cents: i128) -> i128 {
   cents.div_round(@size, :half_even) else panic("a unit's size is positive")
 }
 
+// Rounds `parts`, which are in cents, so that they add up to `whole`, which is their sum rounded up
+// or down. If their nearest units don't, as few parts as it takes are rounded the other way: those
+// closest to halfway, and of equals, the last.
+pub fn Unit.round_parts(self, parts: [i128], whole: i128) -> List<i128> {
+  var shown = parts.map(cents => @nearest(cents))
+  missing = whole - shown.sum()
+  if missing == 0 { return shown }
+  step = missing.sign()
+  rounded_off = List.filled_by(parts.size, at => step * (parts[at] - shown[at] * @size))
+  order = List.filled_by(parts.size, at => at).sorted_by(at => rounded_off[at])
+  for at in order[order.size - Int(missing.abs())..] { shown[at] += step }
+  shown
+}
+
 // A row of a profit table, in whole units.
 pub data Amounts { profit: i128, parent: i128, outside: i128, old_outside: i128, change: i128 }
 
 pub fn Unit.row(self, totals: Totals) -> Amounts {
+  profit = @nearest(totals.profit)
+  portions = @round_parts([totals.parent, totals.outside], profit)
+  change = totals.outside - totals.old_outside
   Amounts {
-    profit: @nearest(totals.profit),
-    parent: @nearest(totals.parent),
-    outside: @nearest(totals.outside),
-    old_outside: @nearest(totals.old_outside),
-    change: @nearest(totals.outside - totals.old_outside),
+    profit,
+    parent: portions[0],
+    outside: portions[1],
+    // Rounding mustn't make the two calculations differ where they agree.
+    old_outside: if change == 0 { portions[1] } else { @nearest(totals.old_outside) },
+    change: @nearest(change),
   }
 }

@@ -1,7 +1,10 @@
 // These tests run the real main with --thousands.
+import json
 import system { FakeDisk, FakeEnv, FakeLog, FakeStdout }
 import ./main
-import ./samples { example }
+import ./model { Row }
+import ./register { Money, Register }
+import ./samples { example, sample }
 
 with Env = FakeEnv.new(),
   Fs, Disk = FakeDisk.new(),
@@ -28,4 +31,39 @@ test "without the option, amounts are in cents" {
 test "the option works with --causes, in either order" {
   options = each("--causes 1 --thousands", "--thousands --causes 1")
   expect output_of(options, example("long_chain.json")).bytes == example("long_chain.thousands.txt")
+}
+
+fn with_profits(companies: Str, profits: [Money]) -> Register {
+  var register = sample(companies)
+  for at, edit company in register.companies { company.profit = profits[at] }
+  register
+}
+
+// The report's sections, lines and cells, after its first line.
+fn in_thousands(register: Register) -> List<List<Row>> {
+  model.cut_up(output_of("--thousands", json.encode(register)))[1..]
+}
+
+test "portions add up to their profit, and moving one makes no difference from the old" {
+  expect in_thousands(with_profits("P; A: P 50", [0, 3000]))[2][2..]
+    == [["A", "3", "2", "1", "1", "0"], ["Total", "3", "2", "1", "1", "0"]]
+}
+
+test "a total is rounded from its cents, and its own portions add up" {
+  expect in_thousands(with_profits("P; A: P 60", [800, 1000]))[1][2..] == [
+    ["P", "1", "1", "0", "0", "0"],
+    ["A", "1", "1", "0", "0", "0"],
+    ["Total", "2", "1", "1", "1", "0"],
+  ]
+  expect in_thousands(with_profits("P; A: P 100", [400, 400]))[1][2..] == [
+    ["P", "0", "0", "0", "0", "0"],
+    ["A", "0", "0", "0", "0", "0"],
+    ["Total", "1", "1", "0", "0", "0"],
+  ]
+}
+
+test "the largest losses and their total are shown in thousands" {
+  least = Money.units(Int.min_value())
+  expect in_thousands(with_profits("P; A: P 100", [least, least]))[1][4]
+    == ["Total", "-184,467,440,737,096", "-184,467,440,737,096", "0", "0", "0"]
 }
