@@ -42,3 +42,8 @@ pub fn Unit.row(self, totals: Totals) -> Amounts {
     change: @nearest(change),
   }
 }
+
+// The amounts on a company's lines of causes, from their cents and those of its row.
+pub fn Unit.causes(self, lines: [i128], totals: Totals) -> List<i128> {
+  @round_parts(lines, @row(totals).change)
+}

@@ -128,12 +128,14 @@ fn describe(comparison: Comparison, route: Route) -> Text {
 }
 
 fn explanation(comparison: Comparison, company: Figures, unit: Unit) -> Text {
+  adjustments = company.adjustments()
+  changes = unit.causes(adjustments.map(adjustment => adjustment.outside_cents), company.totals())
   var rows = List<List<Text>>()
-  for adjustment in company.adjustments() {
+  for at, adjustment in adjustments {
     rows.push([
       "",
       percent_change(adjustment.stake),
-      amount_change(unit.nearest(adjustment.outside_cents), unit),
+      amount_change(changes[at], unit),
       describe(comparison, adjustment.route),
     ])
   }

@@ -67,3 +67,11 @@ test "the largest losses and their total are shown in thousands" {
   expect in_thousands(with_profits("P; A: P 100", [least, least]))[1][4]
     == ["Total", "-184,467,440,737,096", "-184,467,440,737,096", "0", "0", "0"]
 }
+
+test "a company's causes add up to its change, though each is under half a thousand" {
+  sections =
+    in_thousands(with_profits("P; A: P 60, B 21, C 19; B: A 100; C: A 100", [0, -2000, 0, 0]))
+  expect sections[1][3] == ["A", "-2", "-2", "0", "-1", "+1"]
+  expect sections[2][1..4]
+    == [["A"], ["+21.0000%", "+1", "loop A > B > A"], ["+19.0000%", "0", "loop A > C > A"]]
+}
