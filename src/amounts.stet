@@ -29,8 +29,8 @@ pub fn Unit.round_parts(self, parts: [i128], whole: i128) -> List<i128> {
 // A row of a profit table, in whole units.
 pub data Amounts { profit: i128, parent: i128, outside: i128, old_outside: i128, change: i128 }
 
-pub fn Unit.row(self, totals: Totals) -> Amounts {
-  profit = @nearest(totals.profit)
+// `profit` is already rounded.
+fn Unit.row_with_profit(self, totals: Totals, profit: i128) -> Amounts {
   portions = @round_parts([totals.parent, totals.outside], profit)
   change = totals.outside - totals.old_outside
   Amounts {
@@ -41,6 +41,16 @@ pub fn Unit.row(self, totals: Totals) -> Amounts {
     old_outside: if change == 0 { portions[1] } else { @nearest(totals.old_outside) },
     change: @nearest(change),
   }
+}
+
+pub fn Unit.row(self, totals: Totals) -> Amounts {
+  @row_with_profit(totals, @nearest(totals.profit))
+}
+
+// A company's two rows for the year, which share out its rounded profit.
+pub fn Unit.year_rows(self, first: Totals, second: Totals) -> (Amounts, Amounts) {
+  profits = @round_parts([first.profit, second.profit], @nearest(first.profit + second.profit))
+  (@row_with_profit(first, profits[0]), @row_with_profit(second, profits[1]))
 }
 
 // The amounts on a company's lines of causes, from their cents and those of its row.

@@ -1,7 +1,7 @@
 // Writes a comparison, or a year's periods, as text.
 import big { Integer }
 import unicode
-import ./amounts { Unit }
+import ./amounts { Amounts, Unit }
 import ./causes { Route }
 import ./comparison { Comparison, Figures, Totals }
 import ./fraction { Fraction }
@@ -64,13 +64,12 @@ fn treasury_note(comparison: Comparison) -> Text {
   "Shares in the parent held by {holders} change no stake: what reaches the parent stays there.\n"
 }
 
-// `labels` are the cells that come before the amounts.
-data ProfitRow { labels: List<Text>, totals: Totals }
+// `labels` are the cells before the amounts. `totals` is in cents, and `shown` is rounded.
+data ProfitRow { labels: List<Text>, totals: Totals, shown: Amounts }
 
 fn ProfitRow.cells(self, unit: Unit) -> List<Text> {
-  shown = unit.row(@totals)
-  columns = [shown.profit, shown.parent, shown.outside, shown.old_outside]
-  @labels + columns.map(units => amount(units, unit)) + [amount_change(shown.change, unit)]
+  columns = [@shown.profit, @shown.parent, @shown.outside, @shown.old_outside]
+  @labels + columns.map(units => amount(units, unit)) + [amount_change(@shown.change, unit)]
 }
 
 fn profit_section(title: Str, headings: List<Text>, companies: [ProfitRow], unit: Unit) -> Text {
@@ -84,35 +83,43 @@ fn profit_section(title: Str, headings: List<Text>, companies: [ProfitRow], unit
     totals = totals.add(company.totals)
   }
 
+  // A total of one row repeats it, even if that row's profit was rounded the other way.
+  shown = if companies is [only] { only.shown } else { unit.row(totals) }
   labels = List.filled_by(headings.size, at => if at == 0 { Text("Total") } else { "" })
-  rows.push(ProfitRow { labels, totals }.cells(unit))
+  rows.push(ProfitRow { labels, totals, shown }.cells(unit))
   alignments = [unicode.Align.left] + List.filled(rows[0].size - 1, unicode.Align.right)
   "\n{title}\n{unicode.format_table(rows, alignments)}"
 }
 
 // `rows` gives the companies that are controlled, or those that aren't.
 fn profit_sections(headings: List<Text>, unit: Unit, rows: fn(Bool) -> List<ProfitRow>) -> Text {
-  profit_section(
-    "Profit of the parent and the companies that it controls",
-    headings,
-    rows(true),
-    unit,
-  ) + profit_section("Profit of the companies that it doesn't control", headings, rows(false), unit)
+  controlled = "Profit of the parent and the companies that it controls"
+  others = "Profit of the companies that it doesn't control"
+  profit_section(controlled, headings, rows(true), unit)
+    + profit_section(others, headings, rows(false), unit)
 }
 
-fn profit_rows(comparison: Comparison, is_controlled: Bool) -> List<ProfitRow> {
+fn profit_rows(comparison: Comparison, is_controlled: Bool, unit: Unit) -> List<ProfitRow> {
   comparison.companies.filter_map(company => {
     if company.is_controlled != is_controlled { return none }
-    ProfitRow { labels: [company.name], totals: company.totals() }
+    totals = company.totals()
+    ProfitRow { labels: [company.name], totals, shown: unit.row(totals) }
   })
 }
 
-fn year_rows(periods: Periods, is_controlled: Bool) -> List<ProfitRow> {
+fn year_rows(periods: Periods, is_controlled: Bool, unit: Unit) -> List<ProfitRow> {
   var rows = List<ProfitRow>()
   for at, company in periods.in_order[0].comparison.companies {
-    row = periods.row(at, is_controlled)
+    controlled = periods.row(at, true)
+    other = periods.row(at, false)
+    rounded = unit.year_rows(controlled.totals, other.totals)
+    (row, shown) = if is_controlled { (controlled, rounded.0) } else { (other, rounded.1) }
     if row.days == 0 { continue }
-    rows.push(ProfitRow { labels: [company.name, row.days.with_commas()], totals: row.totals })
+    rows.push(ProfitRow {
+      labels: [company.name, row.days.with_commas()],
+      totals: row.totals,
+      shown,
+    })
   }
 
   rows
@@ -152,7 +159,11 @@ fn causes_section(comparison: Comparison, unit: Unit) -> Text {
 
 fn sections(comparison: Comparison, unit: Unit) -> Text {
   stakes_section(comparison)
-    + profit_sections(["Company"], unit, is_controlled => profit_rows(comparison, is_controlled))
+    + profit_sections(
+      ["Company"],
+      unit,
+      is_controlled => profit_rows(comparison, is_controlled, unit),
+    )
     + causes_section(comparison, unit)
 }
 
@@ -171,7 +182,7 @@ pub fn write_year(periods: Periods, unit: Unit) -> Text {
   text += profit_sections(
     ["Company", "Days"],
     unit,
-    is_controlled => year_rows(periods, is_controlled),
+    is_controlled => year_rows(periods, is_controlled, unit),
   )
   for period in periods.in_order {
     text += "\nPeriod {period.span}\n\n{sections(period.comparison, unit)}"

@@ -75,3 +75,18 @@ test "a company's causes add up to its change, though each is under half a thous
   expect sections[2][1..4]
     == [["A"], ["+21.0000%", "+1", "loop A > B > A"], ["+19.0000%", "0", "loop A > C > A"]]
 }
+
+test "a company's two rows for the year add up to its profit, and a total of one row repeats it" {
+  // Ferries makes 453.70 while it's controlled, and 1,346.30 before that.
+  sections =
+    model.cut_up(output_of("--thousands", example("takeover.json").replace("365000", "1800")))
+  expect sections[2][3] == ["Ferries", "92", "1", "1", "0", "0", "0"]
+  expect sections[3][2] == ["Ferries", "273", "1", "0", "1", "1", "0"]
+
+  // Here it makes 151.23 and 448.77.
+  smaller =
+    model.cut_up(output_of("--thousands", example("takeover.json").replace("365000", "600")))
+  expect smaller[2][3] == ["Ferries", "92", "0", "0", "0", "0", "0"]
+  expect smaller[3][2..]
+    == [["Ferries", "273", "1", "0", "1", "1", "0"], ["Total", "1", "0", "1", "1", "0"]]
+}
