@@ -4,19 +4,28 @@ import system { FakeDisk, FakeEnv, FakeLog, FakeStdout }
 import ./main
 import ./model { Row }
 import ./register { Money, Register }
-import ./samples { example, sample }
+import ./samples { Few, Sketch, example, sample }
+import ./thousands_model
+import ./year_model { YearSketch }
 
 with Env = FakeEnv.new(),
   Fs, Disk = FakeDisk.new(),
   Log = FakeLog.new(),
   Stdout, Console = FakeStdout.new()
 
-fn output_of(options: Str, source: [u8]) -> Text {
+fn run(options: Str, source: [u8]) -> (u8, Text, List<Text>) {
   Fs.files["in"] = source
   Env.arguments = "{options} in".words().map(word => Text(word))
   Stdout.out = []
-  expect main.main() == 0 and Log.lines.is_empty()
-  Stdout.out.utf8_lossy()
+  Log.lines = []
+  exit_code = main.main()
+  (exit_code, Stdout.out.utf8_lossy(), Log.lines)
+}
+
+fn output_of(options: Str, source: [u8]) -> Text {
+  (exit_code, output, messages) = run(options, source)
+  expect exit_code == 0 and messages.is_empty()
+  output
 }
 
 test "the examples' reports in thousands" {
@@ -89,4 +98,38 @@ test "a company's two rows for the year add up to its profit, and a total of one
   expect smaller[2][3] == ["Ferries", "92", "0", "0", "0", "0", "0"]
   expect smaller[3][2..]
     == [["Ferries", "273", "1", "0", "1", "1", "0"], ["Total", "1", "0", "1", "1", "0"]]
+}
+
+// With `has_round_profits`, each profit is a few times 250, so that ties are common.
+fn check_against_model(take register: Register, extra_causes: Few, has_round_profits: Bool) {
+  if has_round_profits {
+    for edit company in register.companies {
+      company.profit = Money.units(company.profit.units % 50 * 25_000)
+    }
+  }
+
+  source = json.encode(register)
+  (exit_code, in_cents, messages) = run("--causes {1 + extra_causes}", source)
+  options = "--causes {1 + extra_causes} --thousands"
+  if exit_code == 0 {
+    expect model.cut_up(output_of(options, source)) == thousands_model.sections_for(in_cents)
+  } else {
+    expect exit_code == 1 and run(options, source) == (1, "", messages)
+  }
+}
+
+test "a group's report in thousands matches a slow model's, or its refusal is the same" (
+  sketch: Sketch,
+  extra_causes: Few,
+  has_round_profits: Bool,
+) {
+  check_against_model(sketch.register(), extra_causes, has_round_profits)
+}
+
+test "a year's report in thousands matches a slow model's, or its refusal is the same" (
+  sketch: YearSketch,
+  extra_causes: Few,
+  has_round_profits: Bool,
+) {
+  check_against_model(sketch.register(), extra_causes, has_round_profits)
 }
