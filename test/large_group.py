@@ -30,15 +30,24 @@ def group(size, holders_of):
     return [company(0, [])] + [company(n, holders_of(n)) for n in range(1, size)]
 
 
-def run(register, seconds=None):
+def run(register, seconds=None, options=()):
     Path("group.json").write_text(json.dumps(register))
-    command = [os.environ["PROGRAM"], "group.json"]
+    command = [os.environ["PROGRAM"], *options, "group.json"]
     return subprocess.check_output(command, text=True, timeout=seconds)
+
+
+def run_in_thousands(register, seconds=None):
+    preface, report = run(register, seconds, ["--thousands"]).split("\n\n", 1)
+    assert preface == "Amounts are in thousands."
+    return report
 
 
 def check(size, holders_of, seconds=None):
     companies = group(size, holders_of)
-    check_report(run({"parent": "C0", "companies": companies}, seconds), companies)
+    register = {"parent": "C0", "companies": companies}
+    report = run(register, seconds)
+    check_report(report, companies)
+    check_thousands(run_in_thousands(register, seconds), report)
 
 
 def check_report(report, companies):
@@ -58,6 +67,35 @@ def check_report(report, companies):
     changed = [name for name, cells in stake_rows.items() if cells[-2].startswith("+")]
     explained = [line for line in explanations.splitlines()[1:] if not line.startswith(" ")]
     assert changed and explained == changed
+
+
+def amounts(cells):
+    """A row's last five cells, in cents or in thousands, as they're printed."""
+    return [int(cell.replace(",", "").replace(".", "")) for cell in cells[-5:]]
+
+
+def check_thousands(report, in_cents):
+    stake_table, *profit_tables, explanations = report.split("\n\n")
+    exact_stakes, *exact_tables, _ = in_cents.split("\n\n")
+    assert stake_table == exact_stakes
+
+    unexplained = {}
+    for table, exact_table in zip(profit_tables, exact_tables, strict=True):
+        shown_rows = rows(table)
+        for name, cells in rows(exact_table).items():
+            exact = [Fraction(cents, 100_000) for cents in amounts(cells)]
+            profit, parent, outside, _, change = shown = amounts(shown_rows[name])
+            assert all(abs(a - b) < 1 for a, b in zip(shown, exact)), name
+            assert parent + outside == profit == round(exact[0]) and change == round(exact[4]), name
+            unexplained[name] = change
+
+    del unexplained["Total"]
+    for line in explanations.splitlines()[1:]:
+        if line.startswith(" "):
+            unexplained[name] -= int(line.split()[1].replace(",", ""))
+        else:
+            name = line
+    assert not any(unexplained.values())
 
 
 if __name__ == "__main__":

@@ -8,7 +8,7 @@ from fractions import Fraction
 
 sys.dont_write_bytecode = True
 
-from large_group import check_report, group, rng, rows, run
+from large_group import amounts, check_report, check_thousands, group, rng, rows, run, run_in_thousands
 
 first = date(2026, 1, 1)
 companies = group(500, lambda n: [rng.randrange(n)] + ([rng.randrange(500)] if n % 5 == 0 else []))
@@ -27,14 +27,27 @@ def deal(day, company):
 
 
 deals = {day: [deal(day, each) for each in rng.sample(companies[1:], 50)] for day in starts[1:]}
-report = run({
+register = {
     "parent": "C0",
     "year": {"first": "2026-01-01", "last": "2026-12-31"},
     "companies": companies,
     "deals": [each for day in reversed(deals) for each in deals[day]],
-}, seconds=60)
+}
+report = run(register, seconds=60)
 year, *periods = report.split("\nPeriod ")
 assert len(periods) == len(starts)
+
+rounded_year, *rounded_periods = run_in_thousands(register, seconds=60).split("\nPeriod ")
+for rounded, period in zip(rounded_periods, periods, strict=True):
+    check_thousands(rounded.split("\n\n", 1)[1], period.split("\n\n", 1)[1])
+
+thousands = Counter()
+for table in rounded_year.split("\n\n")[1:]:
+    for name, cells in rows(table).items():
+        thousands[name] += sum(amounts(cells)[1:3])
+
+for each in companies:
+    assert thousands[each["name"]] == round(Fraction(each["profit"], 1000)), each["name"]
 
 classes = {each["name"]: each["classes"][0] for each in companies}
 for start, end, period in zip(starts, starts[1:] + [365], periods):
