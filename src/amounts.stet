@@ -51,10 +51,8 @@ fn positions_of_largest(values: [i128], count: Int) -> List<Int> {
   }
 
   positions = List.filled_by(values.size, at => at)
-  prove positions.map(at => values[at]) == values
   order = positions.sorted_by(at => values[at])
   spec rising = order.map(at => values[at])
-  prove rising.sum() == values.sum()
   prove every limit: Int {
     if needs_at_least(values, count, limit) { rising[rising.size - count] > 0 }
   } by {

@@ -70,6 +70,7 @@ pub fn find_controlled(group: Group) -> List<Bool> {
 
     var has_grown = false
     for company, rights in group.rights {
+      // A pass that adds nobody has left out no company in which the group has a majority.
       invariant has_grown or every earlier in 0..company {
         if wins(controlled, group.rights[earlier].votes) { controlled[earlier] }
       }
