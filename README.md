@@ -5,6 +5,7 @@ Works out exactly how much of each company a parent owns, even when subsidiaries
     stet build
     tmp/main examples/harbor.json
     tmp/main --causes 1 examples/harbor.json
+    tmp/main --thousands examples/harbor.json
 
 Building needs Python 3.11 or later and a C compiler. Keep the folder main.foreign beside the program. It exits with 0 after a report, 1 if the register is refused, 2 for a wrong option or a file that can't be read, 3 if output was lost (141 for a closed pipe), and 101 if one of its checks on itself fails.
 
@@ -59,6 +60,15 @@ A register may also have a `year`, which includes both of its dates and may have
 
 Each period takes about as long as a register by itself. With deals on 100 dates, 500 companies with scattered cross holdings took 2 seconds. With two random holders each, they took 3 minutes and 740 MB, for a report of 290 MB.
 
+## Amounts in thousands
+`--thousands` shows every amount of money in whole thousands, as in [examples/one_loop.thousands.txt](examples/one_loop.thousands.txt). The register still gives its profits in full. Each amount is its figure in cents to the nearest thousand, with a tie going to the even one, except where that would break one of these sums:
+
+- Parent and Outsiders add up to Profit, in every row and total.
+- A company's lines of causes add up to its Change.
+- A company's two rows for the year add up to its `profit`, to the nearest thousand.
+
+There the parts closest to halfway are rounded the other way, so 2,505 = 1,495 + 1,010 shows as 3 = 2 + 1. Totals and the year's rows are rounded from their own cents, so a column may not add up to its total, nor the periods to the year. Change may likewise be one away from Outsiders less Old outsiders.
+
 ## What's proved, checked and tested
 The proofs are about the figures that are handed to the report, and about runs that finish. Turning those figures into text is only tested.
 
@@ -75,11 +85,14 @@ The proofs are about the figures that are handed to the report, and about runs t
 - The stakes on a company's lines of causes, with any line for the rest, add up to its new stake less its old one. That the routes are real and the largest, that each carries the stake shown, and that their cents add up, is only tested.
 - Each day of a year is in exactly one period, and the parent's and outsiders' portions in a company's two rows for the year add up to its `profit`. That each period gets the right part of that profit, and that each row has the right periods' days and other columns, is only tested.
 - A period's stakes and control are those of the opening holdings plus the deals up to its first day, and no deal falls later in it. Those holdings don't depend on later deals, or on the order of the deals. That the order changes nothing else in the report, such as the order of names, is only tested.
+- Rounding to thousands keeps the three sums above. If the cents add up, each amount is less than a thousand from its cents, so zero stays zero and a profit never shows as a loss. Change is always at its nearest thousand, and so are the parts of a sum whenever those add up. Which parts move otherwise, and that the report rounds the right figures and prints them in the right cells, is only tested.
 - Adding, subtracting, multiplying and dividing fractions is exact.
 
 **Only tested,** besides: the old stakes and old outsiders' profit, which come from Python; the report's totals; and its note on shares in the parent. On generated groups of six companies, with two classes of shares and the parent anywhere in the list, every cell of the printed report is compared with a slow model that works from the share classes (src/model.tests). A script checks the stakes and portions that the built program prints for 3,000 companies.
 
 Which years, deals and periods are refused, and the date in the message, are only tested too. Generated years of six days are compared with a slow model (src/year_model.tests), and a script checks every period of a year with 500 companies and deals on 100 dates.
 
+That `--thousands` changes no stake, control or refusal is only tested. Generated groups and years are run with and without it, and every cell is compared with a slow model (src/thousands_model.tests). The scripts check the three sums on their large registers too.
+
 ## The code
-legacy/chain_ownership.py is the older module, which src/legacy.stet calls in a sandbox. src/comparison.stet joins up the other modules, and is the place to start reading. src/periods.stet calls it for each period of a year. [NOTES.md](NOTES.md) has the finer rules.
+legacy/chain_ownership.py is the older module, which src/legacy.stet calls in a sandbox. src/comparison.stet joins up the other modules, and is the place to start reading. src/periods.stet calls it for each period of a year, and src/amounts.stet rounds the figures for the report. [NOTES.md](NOTES.md) has the finer rules.
