@@ -1,7 +1,7 @@
 #!/usr/bin/env python3
 """Checks that tangled groups get their exact report within a minute each.
 
-Run it after `stet build`. It takes about a minute in all, so the gate doesn't.
+Run it after `stet build`. It takes about two minutes in all, so the gate doesn't.
 """
 
 import contextlib
