@@ -70,22 +70,30 @@ Each period takes about as long as a register by itself. With deals on 100 dates
 There the parts closest to halfway are rounded the other way, so 2,505 = 1,495 + 1,010 shows as 3 = 2 + 1. Totals and the year's rows are rounded from their own cents, so a column may not add up to its total, nor the periods to the year. Change may likewise be one away from Outsiders less Old outsiders.
 
 ## What's proved, checked and tested
-The proofs are about the figures that are handed to the report, and about runs that finish. Turning those figures into text is only tested.
+The proofs are about the figures that are handed to the report, and about runs that finish. Choosing the figure for each cell, and turning it into text, is only tested.
 
-**Checked on every run,** which stops with no report if one fails. Nothing is proved of Python or of the solver, and that they pass these checks is only tested.
+**Checked on every run,** which stops with no report if one fails. Nothing is proved of Python or of the solver, so only tests show that they pass these checks.
 - Python's percentages of profit and of votes are just what the share classes give, and add up to at most 100. This check is proved to pass right percentages and no others.
-- The stakes satisfy every ownership equation. Stakes that pass are proved to be the equations' only solution.
+- The stakes satisfy the ownership equations, in which the parent's stake in itself is always 100%. Stakes that pass are proved to be the only solution.
 - The named causes don't exceed the difference.
 
 **Proved,** for every input that gets past those checks:
-- The parent's and the outsiders' portions of each profit add up to that profit. The parent's is that company's profit times its exact stake, to the nearest cent, with a tie going to the even one. A profit never gives either side a loss.
+- The parent's and the outsiders' portions of each profit add up to that profit.
+- In one period, or in a register without a year, the parent's portion is the profit times its exact stake, to the nearest cent, with a tie going to the even one. So there a profit never gives either side a loss. A row for the year can, if one of its periods made a loss.
 - The companies that are marked as controlled are the smallest set that has the parent and every company in which the set holds more than half of the votes. So companies can't vote each other into the group. The group's votes in each company are those that this set holds.
-- Once its JSON is read, a register fails its checks exactly when a class is held above 100%, two companies or two of a company's classes have one name, the parent or a holder isn't listed, a company has no rights to profit, its votes or profit weights don't fit in 64 bits, or there are deals or interim results without a year. Which JSON can be read is only tested.
+- A register fails its first checks exactly when one of these is so. Which JSON can be read at all is only tested.
+  - A class is held above 100%.
+  - Two companies, or two of a company's classes, have one name.
+  - The parent or a holder isn't listed.
+  - A company has no rights to profit, or its votes or profit weights don't fit in 64 bits.
+  - There are deals or interim results without a year.
 - A register without a year that passes those checks is refused exactly when some of its companies hold all of one another's rights to profit. Which companies the message names is only tested.
-- The stakes on a company's lines of causes, with any line for the rest, add up to its new stake less its old one. That the routes are real and the largest, that each carries the stake shown, and that their cents add up, is only tested.
-- Each day of a year is in exactly one period, and the parent's and outsiders' portions in a company's two rows for the year add up to its `profit`. That each period gets the right part of that profit, and that each row has the right periods' days and other columns, is only tested.
+- The stakes on a company's lines of causes add up to its new stake less its old one. The line for the rest takes whatever is left over, so this doesn't show that the named lines are right. It's only tested that their routes are real and the largest, that each carries the stake shown, and that the lines' cents add up.
+- Each day of a year is in exactly one period, and the parent's and outsiders' portions in a company's two rows for the year add up to its `profit`. How much of that profit each period gets is only tested, and so are the rows' other columns, including Days and Profit.
 - A period's stakes and control are those of the opening holdings plus the deals up to its first day, and no deal falls later in it. Those holdings don't depend on later deals, or on the order of the deals. That the order changes nothing else in the report, such as the order of names, is only tested.
-- Rounding to thousands keeps the three sums above. If the cents add up, each amount is less than a thousand from its cents, so zero stays zero and a profit never shows as a loss. Change is always at its nearest thousand, and so are the parts of a sum whenever those add up. Which parts move otherwise, and that the report rounds the right figures and prints them in the right cells, is only tested.
+- In thousands, Parent and Outsiders add up to Profit, and a company's lines of causes add up to its Change. Its two Profits for the year add up to the nearest thousand of their sum in cents. It's only tested that this sum is its `profit`.
+- Provided that the cents add up, each amount in thousands is less than a thousand from its cents, so zero stays zero and a profit never shows as a loss. Change is then at its nearest thousand.
+- In one period, or in a register without a year, Profit is at its nearest thousand. So are Parent and Outsiders, whenever their nearest thousands add up to it. Whether the report rounds any other part of a sum up or down is only tested.
 - Adding, subtracting, multiplying and dividing fractions is exact.
 
 **Only tested,** besides: the old stakes and old outsiders' profit, which come from Python; the report's totals; and its note on shares in the parent. On generated groups of six companies, with two classes of shares and the parent anywhere in the list, every cell of the printed report is compared with a slow model that works from the share classes (src/model.tests). A script checks the stakes and portions that the built program prints for 3,000 companies.
