@@ -174,3 +174,40 @@ test "a stake too small for a float is still explained, and its change keeps its
   chain = register.companies.map(company => company.name).join(" > ")
   expect sections.last()?.last() == ["+0.0000%", "0.00", "chain {chain}"]
 }
+
+// P has no profit, and holds 6 of the 10 shares of each of these companies.
+fn with_companies(first: Str, second: Str) -> List<u8> {
+  company = `{"name": "NAME", "profit": 1000, "classes": [{"issued": 10, "holders": {"P": 6}}]}`
+  concat([
+    `{"parent": "P", "companies": [{"name": "P", "profit": 0, "classes": [{"issued": 1000}]}, `,
+    "{company.replace("NAME", first)}, {company.replace("NAME", second)}]}",
+  ])
+}
+
+test "a company that's entered twice is refused, though its name is typed another way" {
+  (first, second) = each(("Mills", "Mills "), ("Caf\u{e9}", "Cafe\u{301}"))
+  Fs.files["in"] = with_companies(first, second)
+  Env.arguments = ["in"]
+  expect main() == 1 and Stdout.out == "" and Log.lines == ["crosshold: {second} is listed twice"]
+}
+
+test "an accent makes another company" {
+  Fs.files["in"] = with_companies("Cafe", "Café")
+  Env.arguments = ["in"]
+  expect main() == 0 and Stdout.out.utf8_lossy() == """
+    Stakes of P
+    Company  Controlled  Group's votes  Old stake  New stake   Change  Exactly
+    Cafe     yes               6 of 10   60.0000%   60.0000%  0.0000%  3/5
+    Café     yes               6 of 10   60.0000%   60.0000%  0.0000%  3/5
+
+    Profit of the parent and the companies that it controls
+    Company    Profit    Parent  Outsiders  Old outsiders  Change
+    P            0.00      0.00       0.00           0.00    0.00
+    Cafe     1,000.00    600.00     400.00         400.00    0.00
+    Café     1,000.00    600.00     400.00         400.00    0.00
+    Total    2,000.00  1,200.00     800.00         800.00    0.00
+
+    The old calculation missed nothing.
+
+    """
+}

@@ -70,3 +70,9 @@ test "a malformed class is refused" {
   )
   expect read_classes(classes) fails json.Error { .. }
 }
+
+test "a class that's entered twice is refused, though its name is typed another way" {
+  expect read_classes(
+    `{"name": "Founder A", "issued": 10}, {"name": "founder\u00a0 a", "issued": 10}`
+  ) fails Mistake.class_listed_twice("A", "founder\u{a0} a")
+}
