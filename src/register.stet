@@ -1,5 +1,6 @@
 // The share register as the accountant wrote it, and the mistakes that show without any solving.
 import json { Json }
+import unicode
 
 pub type Money = Decimal(2)
 pub type Count = Int where it >= 0
@@ -7,6 +8,10 @@ pub type Count = Int where it >= 0
 pub type Name = Text
   where not it.is_blank(), "can't be blank",
     not it.chars.any(c => c.is_unsafe_to_print()), "can't have control characters"
+
+// Names match if they differ only in capitals, in white space at their ends, in the kind or amount
+// of it between words, or in whether an accent is typed separately. Just then their keys are equal.
+fn matching_key(name: Str) -> Text { unicode.name_key(unicode.words(name).join(" ")) }
 
 // Outsiders have the shares that aren't in `holders`.
 pub data ShareClass {
@@ -113,8 +118,9 @@ spec fn Company.is_valid(self) -> Bool {
   @all_votes() <= Int.max_value()
     and 0 < @all_weights() <= Int.max_value()
     and every later, class in @classes {
-      class.holders.values().sum() <= class.issued
-        and every earlier in 0..later { @classes[earlier].name != class.name }
+      class.holders.values().sum() <= class.issued and every earlier in 0..later {
+        matching_key(@classes[earlier].name) != matching_key(class.name)
+      }
     }
 }
 
@@ -131,7 +137,9 @@ spec fn Register.lacks_year(self) -> Bool {
 spec fn Register.is_valid(self) -> Bool {
   @lists(@parent) and not @lacks_year() and every later, company in @companies {
     company.is_valid()
-      and (every earlier in 0..later { @companies[earlier].name != company.name })
+      and (every earlier in 0..later {
+        matching_key(@companies[earlier].name) != matching_key(company.name)
+      })
       and every class in company.classes {
         every holder, _ in class.holders { @lists(holder) }
       }
@@ -225,10 +233,12 @@ pub fn Register.read(source: [u8]) -> Register {
     }
   }
 
-  // A name means one company.
+  // No company is counted twice under matching names.
   claim if succeeds {
     every later, company in result.companies {
-      every earlier in 0..later { result.companies[earlier].name != company.name }
+      every earlier in 0..later {
+        matching_key(result.companies[earlier].name) != matching_key(company.name)
+      }
     }
   }
 

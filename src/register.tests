@@ -1,3 +1,5 @@
+import ./samples { Few }
+
 const parent = `{"name": "P", "profit": 0, "classes": [{"issued": 1}]}`
 
 fn read_companies(companies: Str) -> Register {
@@ -75,4 +77,43 @@ test "a class that's entered twice is refused, though its name is typed another 
   expect read_classes(
     `{"name": "Founder A", "issued": 10}, {"name": "founder\u00a0 a", "issued": 10}`
   ) fails Mistake.class_listed_twice("A", "founder\u{a0} a")
+}
+
+// Each row is one word, typed in four ways.
+const spellings = [
+  ["cafe", "Cafe", "CAFE", "cAFe"],
+  ["caf\u{e9}", "Cafe\u{301}", "CAF\u{c9}", "CAFE\u{301}"],
+  ["cafecafe", "CafeCafe", "CAFECAFE", "cafeCAFE"],
+  ["straße", "Straße", "STRASSE", "STRA\u{1e9e}E"],
+]
+
+const gaps = [" ", "   ", "\u{a0}", "\u{202f} \u{3000}"]
+const margins = ["", " ", "\u{a0}", "\u{2003} "]
+
+data TypedWord { word: Few, spelling: Few, gap: Few }
+data TypedName { before: Few, first: TypedWord, second: TypedWord?, after: Few }
+
+fn TypedName.written(self) -> Text {
+  var text = "{margins[@before]}{spellings[@first.word][@first.spelling]}"
+  if @second is some(next) {
+    text += "{gaps[next.gap]}{spellings[next.word][next.spelling]}"
+  }
+
+  text + margins[@after]
+}
+
+test "two companies or classes are refused just when their names have the same words" (
+  a: TypedName,
+  b: TypedName,
+) {
+  names = [a, b].map(name => json.quote(name.written()))
+  companies = "{parent}, {names.map(name => parent.replace(`"P"`, name)).join(", ")}"
+  classes = names.map(name => `{"issued": 1, "name": ` + name + "}").join(", ")
+  if a.first.word == b.first.word and a.second?.word == b.second?.word {
+    expect read_companies(companies) fails Mistake.listed_twice(_)
+    expect read_classes(classes) fails Mistake.class_listed_twice("A", _)
+  } else {
+    expect read_companies(companies).companies[2].name == b.written()
+    expect read_classes(classes).companies[1].classes[1].name == b.written()
+  }
 }
