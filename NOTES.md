@@ -1,6 +1,7 @@
 # Notes
 
 ## Open questions
+- Turkish pairs ı with I and i with İ, where other languages pair i with I. Names are matched in the second way, so "YILDIZ" matches "Yildiz" but not "Yıldız". Should the Turkish pairs match too?
 - `--thousands` was asked to round every amount to the nearest thousand, but that can break rules 1, 6 and 7 below: a profit of 3,000 that's shared equally would show as 3 = 2 + 2. Those rules are kept, so just there an amount is rounded the other way, and this row shows 3 = 2 + 1. Is that wanted, or should the rules hold only of the cents?
 - No rule says that a column of thousands adds up to its total, that the periods' thousands add up to the year's, or that Change is Outsiders less Old outsiders as shown. So those are rounded as asked, and may not add up. Should they have to?
 
@@ -15,6 +16,7 @@
 8. A deal changes no stake and no control before its date.
 9. The order of the deals changes nothing in the report.
 10. `--thousands` changes no stake, no control and no refusal, and nothing in a report that's made without it.
+11. No register gets a report if two companies, or two classes of one company, have names that match as README.md describes.
 
 ## Other rules
 - A loop with no outside owner is a set of companies whose profit rights are all held by one another, even if the parent is one of them. A loop that the parent wholly owns is accepted. So is one that holds all of its own votes but not all of its profit rights, where the parent may have a stake of 100% and no control.
@@ -22,7 +24,7 @@
 - Votes in a company that its own subsidiary holds count toward its total. If P holds 45 of A's 100 shares and A's wholly owned B holds 20, P has 45 of 100 votes and no control.
 - Exactly half of the votes isn't control, and agreements between shareholders aren't known to the program.
 - The old Python code still turns share classes into direct percentages. Only the following of chains is replaced.
-- Names are compared exactly as they're spelled, so "Mills" and "Mills " can be two companies. One that's blank or has a control character is refused, and so is a second company, or a second class of one company, with the same name.
+- A name that's blank or has a control character is refused. Of two matching names, the refusal gives the second. Capitals follow Unicode's default rules, so "Straße" matches "STRASSE" and "Strasse".
 - An unknown or repeated field in the register is refused, so that a misspelling can't change a stake.
 - A company is refused if none of its shares has a right to profit. One with no votes is accepted, and nobody controls it.
 - A company's total votes, its total profit weight and its profit in cents each have to fit in a signed 64-bit number, in every period too. So do each class's issued shares and each number in a deal. Stakes, totals and a company's rows for the year have no limit.

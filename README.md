@@ -29,6 +29,8 @@ Building needs Python 3.11 or later and a C compiler. Keep the folder main.forei
 
 Votes that are suspended by law can be entered as a class with no votes: put those shares in a class of their own, with a `votes_per_share` of 0.
 
+Two companies, or two classes of one company, are refused if their names match: that is, if they differ only in capitals, in white space at either end, in the kind or amount of white space between words (no-break spaces included), or in whether an accent is typed separately. "Cafe" and "Café" are different names. Other look-alikes aren't caught, such as a Cyrillic "М" for a Latin "M", another kind of hyphen, or an invisible character. The parent, holders and deals need the exact spelling.
+
 ## The report
 [examples/harbor.txt](examples/harbor.txt) is a whole report. It has:
 
@@ -83,7 +85,7 @@ The proofs are about the figures that are handed to the report, and about runs t
 - The companies that are marked as controlled are the smallest set that has the parent and every company in which the set holds more than half of the votes. So companies can't vote each other into the group. The group's votes in each company are those that this set holds.
 - A register fails its first checks exactly when one of these is so. Which JSON can be read at all is only tested.
   - A class is held above 100%.
-  - Two companies, or two of a company's classes, have one name.
+  - Two companies, or two of a company's classes, have matching names. Which names match is only tested.
   - The parent or a holder isn't listed.
   - A company has no rights to profit, or its votes or profit weights don't fit in 64 bits.
   - There are deals or interim results without a year.

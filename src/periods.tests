@@ -142,6 +142,9 @@ test "every name in a deal has to be known, even if no shares move" {
   (fields, reason) = each(
     (`"company": "Q"`, "Q, which isn't a listed company"),
     (`"company": "P", "bought": {"Q": 0}`, "Q, which isn't a listed company"),
+    (`"company": "p"`, "p, which isn't a listed company"),
+    (`"company": "P", "bought": {"p": 0}`, "p, which isn't a listed company"),
+    (`"company": "P", "class": "Ordinary"`, "Ordinary shares, which P doesn't have"),
     (`"company": "P", "class": "founder"`, "founder shares, which P doesn't have"),
   )
   expect refusal_of(with_deals("P", [`{"date": "2026-05-01", ` + fields + "}"]))

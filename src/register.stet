@@ -172,14 +172,16 @@ fn Company.check(self, companies: Set<Text>) {
       every holder, _ in class.holders { companies.has(holder) }
     })
 
-  var class_names = Set<Text>()
+  var keys = Set<Text>()
   for at, class in @classes {
-    invariant every name: Text {
-      class_names.has(name) == any earlier in 0..at { @classes[earlier].name == name }
+    invariant every key: Text {
+      keys.has(key) == any earlier in 0..at { matching_key(@classes[earlier].name) == key }
     }
 
     invariant every later in 0..at {
-      every earlier in 0..later { @classes[earlier].name != @classes[later].name }
+      every earlier in 0..later {
+        matching_key(@classes[earlier].name) != matching_key(@classes[later].name)
+      }
     }
 
     invariant every done in 0..at {
@@ -190,7 +192,7 @@ fn Company.check(self, companies: Set<Text>) {
       every holder, _ in @classes[done].holders { companies.has(holder) }
     }
 
-    if not class_names.add(class.name) { fail Mistake.class_listed_twice(@name, class.name) }
+    if not keys.add(matching_key(class.name)) { fail Mistake.class_listed_twice(@name, class.name) }
     if class.is_overheld() { fail Mistake.overheld(@name, class.name) }
     for holder, _ in class.holders {
       if not companies.has(holder) { fail Mistake.unknown_holder(@name, holder) }
@@ -204,19 +206,23 @@ fn Company.check(self, companies: Set<Text>) {
 pub fn Register.check(self) {
   claim succeeds == @is_valid()
 
-  var names = Set<Text>()
+  var keys = Set<Text>()
   for at, company in @companies {
-    invariant every name: Text {
-      names.has(name) == any earlier in 0..at { @companies[earlier].name == name }
+    invariant every key: Text {
+      keys.has(key) == any earlier in 0..at { matching_key(@companies[earlier].name) == key }
     }
 
     invariant every later in 0..at {
-      every earlier in 0..later { @companies[earlier].name != @companies[later].name }
+      every earlier in 0..later {
+        matching_key(@companies[earlier].name) != matching_key(@companies[later].name)
+      }
     }
 
-    if not names.add(company.name) { fail Mistake.listed_twice(company.name) }
+    if not keys.add(matching_key(company.name)) { fail Mistake.listed_twice(company.name) }
   }
 
+  // The parent and the holders need the exact spelling.
+  names = Set.of(@companies.map(company => Text(company.name)))
   if not names.has(@parent) { fail Mistake.unknown_parent(@parent) }
   for company in @companies { company.check(names) }
   if @year is none and @deals is not none { fail Mistake.needs_year("deals") }

@@ -48,6 +48,7 @@ test "huge numbers are refused and don't overflow" {
 
 test "every name has to mean exactly one thing" {
   expect read_companies("") fails Mistake.unknown_parent("P")
+  expect read_companies(parent.replace(`"P"`, `"P "`)) fails Mistake.unknown_parent("P")
   expect read_companies("{parent}, {parent}") fails Mistake.listed_twice("P")
   expect read_classes(`{"issued": 9, "holders": {"p": 1}}`) fails Mistake.unknown_holder("A", "p")
   expect read_classes(`{"issued": 9}, {"issued": 9}`) fails Mistake.class_listed_twice(
