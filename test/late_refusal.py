@@ -1,0 +1,40 @@
+#!/usr/bin/env python3
+"""Checks that a mistake on the last of 100 dates is refused quickly, in a group of 500 companies."""
+
+import json
+import os
+import subprocess
+from datetime import date, timedelta
+from pathlib import Path
+
+# Each refusal takes a few seconds at most. Working out the earlier periods takes minutes.
+SECONDS = 20
+DATES = [str(date(2026, 1, 1) + timedelta(3 * n)) for n in range(1, 101)]
+
+
+def company(name, issued, holders):
+    return {"name": name, "profit": 1000, "classes": [{"issued": issued, "holders": holders}]}
+
+
+def check(companies, deals, reason):
+    register = {
+        "parent": "P",
+        "year": {"first": "2026-01-01", "last": "2026-12-31"},
+        "companies": [company("P", 1000, {}), *companies],
+        "deals": [{"date": day} | deal for day, deal in zip(DATES, deals, strict=True)],
+    }
+    Path("group.json").write_text(json.dumps(register))
+    command = [os.environ["PROGRAM"], "group.json"]
+    run = subprocess.run(command, capture_output=True, text=True, timeout=SECONDS)
+    message = f"crosshold: in the period from 2026-10-28: {reason}\n"
+    assert (run.returncode, run.stdout, run.stderr) == (1, "", message), run.stderr
+
+
+# The subsidiaries jointly own a hub, which holds a tenth of each.
+hub = [company(f"S{n}", 10**6 + n, {"P": 600_000, "Hub": 100_000}) for n in range(1, 499)]
+hub.append(company("Hub", 49_800, {f"S{n}": 90 for n in range(1, 499)}))
+purchases = [{"company": f"S{n}", "bought": {"P": 1000}} for n in range(1, 100)]
+for mistake, reason in [
+    ({"bought": {"P": 400_000}}, "S100: holdings of its ordinary shares are above 100%"),
+]:
+    check(hub, purchases + [{"company": "S100"} | mistake], reason)
