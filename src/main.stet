@@ -6,6 +6,7 @@ import system
 import ./amounts { Unit }
 import ./comparison
 import ./group { ClosedLoop }
+import ./ownership
 import ./periods
 import ./register { Mistake, Register }
 import ./report
@@ -57,6 +58,9 @@ fn main() -> u8 {
   claim before report.write_year(written, _) {
     last periods.compare returned compared and identical(compared, written)
   }
+
+  // Solving can take minutes, so no refusal waits for it.
+  claim if result == refused { ownership.solve never called }
 
   options = cli.read<Options>("crosshold") catch e { return cli.report(e) }
   source = io.read(options.register.path()) catch e { return complain(unreadable, "{e}") }

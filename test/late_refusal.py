@@ -36,5 +36,19 @@ hub.append(company("Hub", 49_800, {f"S{n}": 90 for n in range(1, 499)}))
 purchases = [{"company": f"S{n}", "bought": {"P": 1000}} for n in range(1, 100)]
 for mistake, reason in [
     ({"bought": {"P": 400_000}}, "S100: holdings of its ordinary shares are above 100%"),
+    ({"bought": {"P": -600_001}}, "S100: P's holding of its ordinary shares is below zero"),
+    (
+        {"bought": {"P": -600_000, "Hub": -100_000, "S100": 1_000_100}},
+        "a loop has no outside owner: S100",
+    ),
 ]:
     check(hub, purchases + [{"company": "S100"} | mistake], reason)
+
+# The most holdings there can be: each holds one share in each, until P's only share is cancelled.
+names = [f"S{n}" for n in range(1, 500)]
+everyone = dict.fromkeys(names, 1)
+dense = [company(name, 499, everyone) for name in names[:-1]]
+dense.append(company("S499", 500, everyone | {"P": 1}))
+issues = [{"company": name, "bought": {"S1": 1}, "new_shares": 1} for name in names[:99]]
+closing = {"company": "S499", "bought": {"P": -1}, "new_shares": -1}
+check(dense, issues + [closing], f"a loop has no outside owner: {', '.join(names)}")
