@@ -60,7 +60,7 @@ A register may also have a `year`, which includes both of its dates and may have
 - **The report** begins with the two profit tables for the year. A company's row in the first adds up the periods in which it was controlled, and its row in the second the others. Then each period has a whole report of its own, as in [examples/takeover.txt](examples/takeover.txt).
 - **Refused** are `deals` or `profit_to` without a `year`, a year that ends before it begins, a date that isn't a real YYYY-MM-DD, a deal outside the year, an interim date outside it or on its last day, and a deal that names an unknown company, class or holder. So are opening holdings, or any period, that would be refused as a register by itself, and a period with a count of shares below zero. The message gives the first date of the earliest such period.
 
-Each period takes about as long as a register by itself. With deals on 100 dates, 500 companies with scattered cross holdings took 2 seconds. With two random holders each, they took 3 minutes and 740 MB, for a report of 290 MB.
+Each period takes about as long as a register by itself. With deals on 100 dates, 500 companies with scattered cross holdings took 2 seconds. With two random holders each, they took 3 minutes and 740 MB, for a report of 290 MB. Every period is checked before any is solved, so a mistake on the last of those dates is refused in a fraction of a second, or in about 2 seconds if all 500 companies hold one another.
 
 ## Amounts in thousands
 `--thousands` shows every amount of money in whole thousands, as in [examples/one_loop.thousands.txt](examples/one_loop.thousands.txt). The register still gives its profits in full. Each amount is its figure in cents to the nearest thousand, with a tie going to the even one, except where that would break one of these sums:
@@ -93,6 +93,7 @@ The proofs are about the figures that are handed to the report, and about runs t
 - The stakes on a company's lines of causes add up to its new stake less its old one. The line for the rest takes whatever is left over, so this doesn't show that the named lines are right. It's only tested that their routes are real and the largest, that each carries the stake shown, and that the lines' cents add up.
 - Each day of a year is in exactly one period, and the parent's and outsiders' portions in a company's two rows for the year add up to its `profit`. How much of that profit each period gets is only tested, and so are the rows' other columns, including Days and Profit.
 - A period's stakes and control are those of the opening holdings plus the deals up to its first day, and no deal falls later in it. Those holdings don't depend on later deals, or on the order of the deals. That the order changes nothing else in the report, such as the order of names, is only tested.
+- No stake is solved in a run that ends with a refusal. It's only tested that a year's first checks miss no period at fault. One that they missed would stop the run when its turn came, with no report.
 - In thousands, Parent and Outsiders add up to Profit, and a company's lines of causes add up to its Change. Its two Profits for the year add up to the nearest thousand of their sum in cents. It's only tested that this sum is its `profit`.
 - Provided that the cents add up, each amount in thousands is less than a thousand from its cents, so zero stays zero and a profit never shows as a loss. Change is then at its nearest thousand.
 - In one period, or in a register without a year, Profit is at its nearest thousand. So are Parent and Outsiders, whenever their nearest thousands add up to it. Whether the report rounds any other part of a sum up or down is only tested.
@@ -100,7 +101,7 @@ The proofs are about the figures that are handed to the report, and about runs t
 
 **Only tested,** besides: the old stakes and old outsiders' profit, which come from Python; the report's totals; and its note on shares in the parent. On generated groups of six companies, with two classes of shares and the parent anywhere in the list, every cell of the printed report is compared with a slow model that works from the share classes (src/model.tests). A script checks the stakes and portions that the built program prints for 3,000 companies.
 
-Which years, deals and periods are refused, and the date in the message, are only tested too. Generated years of six days are compared with a slow model (src/year_model.tests), and a script checks every period of a year with 500 companies and deals on 100 dates.
+Which years, deals and periods are refused, and the date in the message, are only tested too. Generated years of six days are compared with a slow model (src/year_model.tests), and a script checks every period of a year with 500 companies and deals on 100 dates. Another times refusals at that size.
 
 That `--thousands` changes no stake, control or refusal is only tested. Generated groups and years are run with and without it, and every cell is compared with a slow model (src/thousands_model.tests). The scripts check the three sums on their large registers too.
 

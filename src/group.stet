@@ -125,14 +125,41 @@ pub fn Group.of(register: Register) -> Group {
   parent = register.companies.find_where(company => company.name == register.parent)
     else panic("a checked register lists its parent")
   if has_companies_with_no_outside_owner(rights) {
-    cluster = clusters_of(rights).first_where(each => is_closed(rights, each))
-      else panic("companies with no outside owner have a loop at their top")
-    fail ClosedLoop {
-      companies: cluster.sorted().map(company => "{register.companies[company].name}"),
-    }
+    refuse_closed_loop(rights, register)
+    panic("companies with no outside owner have a loop at their top")
   }
 
   Group { parent, rights }
+}
+
+// Refuses what `Group.of` would, but straight from the share classes, since asking Python about
+// every period of a year would hold up the refusal.
+pub fn check_loops(register: Register) {
+  var positions = Map<Text, Size>()
+  for at, company in register.companies { positions[company.name] = at }
+  rights = register.companies.map(company => {
+    var profit = Percentages { whole: 0, holdings: [] }
+    for class in company.classes {
+      profit.whole += class.issued * class.profit_weight
+      for holder, shares in class.holders {
+        part = shares * class.profit_weight
+        if part > 0 {
+          profit.holdings.push(Holding { holder: positions[holder], part })
+        }
+      }
+    }
+
+    Rights { profit, votes: Percentages { whole: 0, holdings: [] } }  // Votes close no loop.
+  })
+
+  refuse_closed_loop(rights, register)
+}
+
+fn refuse_closed_loop(rights: [Rights], register: Register) {
+  cluster = clusters_of(rights).first_where(each => is_closed(rights, each)) else return
+  fail ClosedLoop {
+    companies: cluster.sorted().map(company => "{register.companies[company].name}"),
+  }
 }
 
 // Splits the group into clusters of companies that own one another, directly or not. A company

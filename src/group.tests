@@ -35,7 +35,9 @@ test "a group is refused exactly when some of its companies have no outside owne
   register = sketch.register()
   if has_set_with_no_outside_owner(register) {
     expect Group.of(register) fails ClosedLoop { .. }
+    expect check_loops(register) fails ClosedLoop { .. }
   } else {
     _ = Group.of(register)
+    check_loops(register)
   }
 }

@@ -4,6 +4,7 @@ import ./comparison { Comparison, Totals }
 import ./dates { Day, Span }
 import ./deals { Changes, DatedDeal }
 import ./group { ClosedLoop, Group }
+import ./ownership
 import ./register { Company, Mistake, Money, Register, Year }
 
 pub data Period { span: Span, comparison: Comparison }
@@ -99,20 +100,20 @@ fn register_on(day: Day, opening: Register, dated: [DatedDeal], profits: [Money]
   Register { parent: opening.parent, companies }
 }
 
-// Periods have to be compared in order, since each takes its profits from `accruals`.
-fn compare_period(
+// A period's own register. Periods have to come in order, since each takes its profits from
+// `accruals`.
+fn book_period(
   span: Span,
   opening: Register,
   dated: [DatedDeal],
   edit accruals: List<Accrual>,
-  max_named: Int,
-) -> Period {
+) -> Register {
   require accruals.size == opening.companies.size
   claim accruals.size == (old accruals).size
-  claim if succeeds { result.span == span and result.follows(opening, dated) }
+  claim if succeeds { has_holdings_on(result, span.first, opening, dated) }
   claim if succeeds {
     every at, accrual in accruals {
-      accrual.has_booked(result.shared_out(at), span.last, (old accruals)[at])
+      accrual.has_booked(result.companies[at].profit.units, span.last, (old accruals)[at])
     }
   }
 
@@ -127,7 +128,25 @@ fn compare_period(
 
   register = register_on(span.first, opening, dated, profits)
   register.check()
-  Period { span, comparison: comparison.compare(register, max_named) }
+  register
+}
+
+// Refuses the earliest period that's at fault. The registers aren't kept, since each is as large as
+// the opening one.
+fn check_periods(
+  spans: [Span],
+  opening: Register,
+  dated: [DatedDeal],
+  take accruals: List<Accrual>,
+) {
+  for span in spans {
+    group.check_loops(book_period(span, opening, dated, edit accruals)) catch e {
+      fail Mistake.in_period(dates.write(span.first), match e {
+        Mistake(mistake) => mistake.message()
+        ClosedLoop(closed) => closed.message()
+      })
+    }
+  }
 }
 
 // Takes a register that has passed `Register.read`'s checks, and its year.
@@ -155,6 +174,9 @@ pub fn compare(register: Register, written: Year, max_named: Int) -> Periods {
     }
   }
 
+  // Every period is checked before any is solved.
+  claim if fails { ownership.solve never called }
+
   year = Span.of(written)
   dated = deals.read(register, year)
   var accruals = register.companies.map(company => Accrual.of(company, year))
@@ -162,9 +184,10 @@ pub fn compare(register: Register, written: Year, max_named: Int) -> Periods {
   // No period has the opening holdings if there's a deal on the first day.
   _ = Group.of(register) catch closed { fail Mistake.at_opening(written.first, closed.message()) }
 
-  // Each period is finished before the next is checked, so a refusal is of the earliest.
-  var in_order = List<Period>()
   spans = year.cut_before(dated.map(deal => deal.day))
+  check_periods(spans, register, dated, accruals)
+
+  var in_order = List<Period>()
   for done, span in spans {
     invariant in_order.size == done and every at, period in in_order {
       period.span == spans[at] and period.follows(register, dated)
@@ -177,14 +200,14 @@ pub fn compare(register: Register, written: Year, max_named: Int) -> Periods {
         and if done == spans.size { accrual.booked == accrual.profit }
     }
 
-    period = compare_period(span, register, dated, edit accruals, max_named) catch e {
-      fail Mistake.in_period(dates.write(span.first), match e {
-        Mistake(mistake) => mistake.message()
-        ClosedLoop(closed) => closed.message()
-      })
+    compared = comparison.compare(
+      book_period(span, register, dated, edit accruals),
+      max_named,
+    ) catch _ {
+      panic("every period has passed its checks")
     }
 
-    in_order.push(period)
+    in_order.push(Period { span, comparison: compared })
   }
 
   Periods { year, in_order }
