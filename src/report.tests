@@ -29,7 +29,7 @@ fn output_of(options: Str, source: [u8]) -> Text {
 }
 
 test "the examples' reports in thousands" {
-  name = each("one_loop", "ties", "large_and_small", "late_takeover")
+  name = each("one_loop", "ties", "large_and_small", "late_takeover", "idle_parent")
   expect output_of("--thousands", example("{name}.json")).bytes == example("{name}.thousands.txt")
 }
 
