@@ -3,7 +3,7 @@ import json
 import system { FakeDisk, FakeEnv, FakeLog, FakeStdout }
 import ./main
 import ./model { Row }
-import ./register { Money, Register }
+import ./register { Deal, Money, Register, Year }
 import ./samples { Few, Sketch, example, sample }
 import ./thousands_model
 import ./year_model { YearSketch }
@@ -132,4 +132,19 @@ test "a year's report in thousands matches a slow model's, or its refusal is the
   has_round_profits: Bool,
 ) {
   check_against_model(sketch.register(), extra_causes, has_round_profits)
+}
+
+// B and C earn nothing, and nor does P, so both tables have rows of zeros.
+test "a year in which only one company earns anything matches the slow model's" (
+  first_half: i8,
+  second_half: i8,
+  held: Few,
+) {
+  step: Money = 50
+  profit = step * (Int(first_half) + second_half)
+  var register = with_profits("P; A: P {15 * held}; B: P 60; C", [0, profit, 0, 0])
+  register.year = Year { first: "2026-01-01", last: "2026-12-31" }
+  register.companies[1].profit_to = Map.of_pairs([("2026-06-30", step * first_half)])
+  register.deals = [Deal { date: "2026-07-01", company: "A", bought: Map.of_pairs([("P", 55)]) }]
+  check_against_model(register, 0, has_round_profits: false)
 }

@@ -71,8 +71,14 @@ fn profit_table(sections: [List<Row>], at: Int) -> List<Row> {
   })
 
   total = rows[rows.size - 1]
-  profit = if companies is [only] { figures(only)[0] } else { nearest(figures(total)[0]) }
-  rows[..2] + companies + [profit_row(total, profit)]
+  with_amounts = rows[2..rows.size - 1].filter(row => figures(row).any(cents => cents != 0))
+  shown = if with_amounts is [only] {
+    total[..1] + companies.filter(row => row[0] == only[0])[0].last_items(5)
+  } else {
+    profit_row(total, nearest(figures(total)[0]))
+  }
+
+  rows[..2] + companies + [shown]
 }
 
 fn explanations(sections: [List<Row>], at: Int) -> List<Row> {
