@@ -41,4 +41,3 @@
 - With `--thousands`, the report begins with `Amounts are in thousands.`, and each amount is its figure in cents to the nearest thousand, with a tie going to the even one. That includes totals and changes. An amount that shows as 0 has no sign, and its line is still printed.
 - Rules 1, 6 and 7 hold of the thousands that are shown: Parent and Outsiders add up to Profit in every row and total, a company's lines of causes to its Change, and its two Profits for the year to its rounded `profit`. Where the nearest thousands don't, the whole stays, and as few parts as it takes are rounded the other way. Those closest to halfway go first, and of equals, the one that's printed last.
 - In thousands, Old outsiders shows the same as Outsiders whenever their cents are the same, even if Outsiders was rounded the other way.
-- In thousands, the total of a table with one row repeats that row, even if its Profit was rounded the other way.

@@ -69,7 +69,7 @@ Each period takes about as long as a register by itself. With deals on 100 dates
 - A company's lines of causes add up to its Change.
 - A company's two rows for the year add up to its `profit`, to the nearest thousand.
 
-There the parts closest to halfway are rounded the other way, so 2,505 = 1,495 + 1,010 shows as 3 = 2 + 1. Totals and the year's rows are rounded from their own cents, so a column may not add up to its total, nor the periods to the year. Change may likewise be one away from Outsiders less Old outsiders.
+There the parts closest to halfway are rounded the other way, so 2,505 = 1,495 + 1,010 shows as 3 = 2 + 1. Totals and the year's rows are rounded from their own cents, so a column may not add up to its total, nor the periods to the year. Change may likewise be one away from Outsiders less Old outsiders. But when just one row of a table has any amount that isn't zero in cents, the total repeats that row.
 
 ## What's proved, checked and tested
 The proofs are about the figures that are handed to the report, and about runs that finish. Choosing the figure for each cell, and turning it into text, is only tested.

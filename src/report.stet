@@ -83,8 +83,9 @@ fn profit_section(title: Str, headings: List<Text>, companies: [ProfitRow], unit
     totals = totals.add(company.totals)
   }
 
-  // A total of one row repeats it, even if that row's profit was rounded the other way.
-  shown = if companies is [only] { only.shown } else { unit.row(totals) }
+  // If just one row has any cents, the total repeats it, even if it was rounded the other way.
+  with_cents = companies.filter(company => company.totals != Totals {})
+  shown = if with_cents is [only] { only.shown } else { unit.row(totals) }
   labels = List.filled_by(headings.size, at => if at == 0 { Text("Total") } else { "" })
   rows.push(ProfitRow { labels, totals, shown }.cells(unit))
   alignments = [unicode.Align.left] + List.filled(rows[0].size - 1, unicode.Align.right)
