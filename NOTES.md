@@ -2,8 +2,6 @@
 
 ## Open questions
 - Turkish pairs ı with I and i with İ, where other languages pair i with I. Names are matched in the second way, so "YILDIZ" matches "Yildiz" but not "Yıldız". Should the Turkish pairs match too?
-- `--thousands` was asked to round every amount to the nearest thousand, but that can break rules 1, 6 and 7 below: a profit of 3,000 that's shared equally would show as 3 = 2 + 2. Those rules are kept, so just there an amount is rounded the other way, and this row shows 3 = 2 + 1. Is that wanted, or should the rules hold only of the cents?
-- No rule says that a column of thousands adds up to its total, that the periods' thousands add up to the year's, or that Change is Outsiders less Old outsiders as shown. So those are rounded as asked, and may not add up. Should they have to?
 
 ## Rules that must always hold
 1. The parent's and the outsiders' portions of each profit add up to that profit exactly.
@@ -38,6 +36,6 @@
 - Opening holdings are refused even if a deal on the year's first day would mend them, and the message gives that day. Mistakes in dates and in deals' names are reported before those of any period.
 - Counts of days have commas, like other numbers, as in 1,096 days.
 - A company's row for the year adds up its periods' rounded figures, so splitting a period can move a cent between the parent and outsiders.
-- With `--thousands`, the report begins with `Amounts are in thousands.`, and each amount is its figure in cents to the nearest thousand, with a tie going to the even one. That includes totals and changes. An amount that shows as 0 has no sign, and its line is still printed.
+- With `--thousands`, the report begins with `Amounts are in thousands, and may not add up because of rounding.`, and each amount is its figure in cents to the nearest thousand, with a tie going to the even one. That includes totals and changes. An amount that shows as 0 has no sign, and its line is still printed.
 - Rules 1, 6 and 7 hold of the thousands that are shown: Parent and Outsiders add up to Profit in every row and total, a company's lines of causes to its Change, and its two Profits for the year to its rounded `profit`. Where the nearest thousands don't, the whole stays, and as few parts as it takes are rounded the other way. Those closest to halfway go first, and of equals, the one that's printed last.
 - In thousands, Old outsiders shows the same as Outsiders whenever their cents are the same, even if Outsiders was rounded the other way.

@@ -63,7 +63,7 @@ A register may also have a `year`, which includes both of its dates and may have
 Each period takes about as long as a register by itself. With deals on 100 dates, 500 companies with scattered cross holdings took 2 seconds. With two random holders each, they took 3 minutes and 740 MB, for a report of 290 MB. Every period is checked before any is solved, so a mistake on the last of those dates is refused in a fraction of a second, or in about 2 seconds if all 500 companies hold one another.
 
 ## Amounts in thousands
-`--thousands` shows every amount of money in whole thousands, as in [examples/one_loop.thousands.txt](examples/one_loop.thousands.txt). The register still gives its profits in full. Each amount is its figure in cents to the nearest thousand, with a tie going to the even one, except where that would break one of these sums:
+`--thousands` shows every amount of money in whole thousands, as in [examples/one_loop.thousands.txt](examples/one_loop.thousands.txt). The report's first line warns that they may not add up. The register still gives its profits in full. Each amount is its figure in cents to the nearest thousand, with a tie going to the even one, except where that would break one of these sums:
 
 - Parent and Outsiders add up to Profit, in every row and total.
 - A company's lines of causes add up to its Change.

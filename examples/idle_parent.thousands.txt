@@ -1,4 +1,4 @@
-Amounts are in thousands.
+Amounts are in thousands, and may not add up because of rounding.
 
 Year 2026-01-01 to 2026-12-31 (365 days)
 

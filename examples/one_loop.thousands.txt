@@ -1,4 +1,4 @@
-Amounts are in thousands.
+Amounts are in thousands, and may not add up because of rounding.
 
 Stakes of Harbor
 Company  Controlled   Group's votes  Old stake  New stake     Change  Exactly

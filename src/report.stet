@@ -170,7 +170,7 @@ fn sections(comparison: Comparison, unit: Unit) -> Text {
 
 table preface(unit: Unit) -> Str {
   :cents     => ""
-  :thousands => "Amounts are in thousands.\n\n"
+  :thousands => "Amounts are in thousands, and may not add up because of rounding.\n\n"
 }
 
 // The report on a register without a year.

@@ -58,6 +58,14 @@ test "portions add up to their profit, and moving one makes no difference from t
     == [["A", "3", "2", "1", "1", "0"], ["Total", "3", "2", "1", "1", "0"]]
 }
 
+test "the first line warns that a row such as this one may not add up" {
+  var register = with_profits("P; A: P 5000, A 1", [0, 3000])
+  register.companies[1].classes[0].issued = 10_000
+  sections = model.cut_up(output_of("--thousands", json.encode(register)))
+  expect sections[0] == [["Amounts are in thousands, and may not add up because of rounding."]]
+  expect sections[2][3] == ["A", "3", "2", "1", "2", "0"]
+}
+
 test "a total is rounded from its cents, and its own portions add up" {
   expect in_thousands(with_profits("P; A: P 60", [800, 1000]))[1][2..] == [
     ["P", "1", "1", "0", "0", "0"],

@@ -98,7 +98,9 @@ fn explanations(sections: [List<Row>], at: Int) -> List<Row> {
 
 // Takes the whole report in cents, and gives the sections, lines and cells of the one in thousands.
 pub fn sections_for(report: Str) -> List<List<Row>> {
-  var converted: List<List<Row>> = [[["Amounts are in thousands."]]]
+  var converted: List<List<Row>> = [
+    [["Amounts are in thousands, and may not add up because of rounding."]],
+  ]
   for part in report.replace("\n\nPeriod ", "\tPeriod ").split('\t') {
     sections = model.cut_up(part)
     for at, section in sections {

@@ -38,7 +38,7 @@ def run(register, seconds=None, options=()):
 
 def run_in_thousands(register, seconds=None):
     preface, report = run(register, seconds, ["--thousands"]).split("\n\n", 1)
-    assert preface == "Amounts are in thousands."
+    assert preface == "Amounts are in thousands, and may not add up because of rounding."
     return report
 
 
