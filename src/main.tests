@@ -211,3 +211,26 @@ test "an accent makes another company" {
 
     """
 }
+
+// P wholly owns X through two companies, and X wholly owns 20 more. Those hold equal parts of 150
+// others, which each hold 0.6% of T. X holds 0.5% of T too.
+fn thinly_spread() -> Register {
+  owned = List.filled_by(20, number => "M{number}")
+  joint = List.filled_by(150, number => "N{number}")
+  var text = "P; A: P 100; B: A 100; X: B 100"
+  for name in owned { text += "; {name}: X 100" }
+  for name in joint { text += "; {name}: {owned.join(" 5, ")} 5" }
+  var register = sample("{text}; T: {joint.join(" 6, ")} 6, X 5")
+  register.companies[register.companies.size - 1].classes[0].issued = 1000
+  register
+}
+
+const warning = "other chains and loops, perhaps larger (--causes names more)"
+
+test "a large route that's hidden among thousands of small ones is named or warned of" {
+  (max_named, largest_named, last_line) =
+    each((1, "+0.0300%", warning), (10, "+0.5000%", "other chains and loops (--causes names more)"))
+  sections = sections_for(thinly_spread(), max_named)
+  lines = sections[sections.size - 1].last_items(max_named + 2)
+  expect lines[0] == ["T"] and lines[1][0] == largest_named and lines[max_named + 1][2] == last_line
+}
