@@ -13,7 +13,7 @@ import ./legacy { Holding }
 pub type Route =
   | chain(List<Int>)                             // from the parent, in too many steps
   | circuit(ring: List<Int>, onward: List<Int>)  // `ring` ends where it begins
-  | others                                       // all that weren't named
+  | others(may_be_larger: Bool)                  // all that weren't named
 
 pub data Cause { route: Route, stake: Fraction }
 
@@ -63,13 +63,15 @@ fn Trail.extensions(self, group: Group, stakes: [Fraction]) -> List<Trail> {
 
 fn carries_more(a: Trail, b: Trail) -> Bool { a.rough_stake > b.rough_stake }
 
-// Always changing to the trail that carries most could take exponential time to finish one.
-const max_switches = 100
-
 // Finishes the trail that carries most. It follows the largest holder at each step while the others
 // wait, and switches to any waiting trail that now carries more. No step adds to what a trail
 // carries, so this finds the largest route that's left, unless it runs out of switches.
-fn finish_one(edit waiting: Heap<Trail>, group: Group, stakes: [Fraction]) -> Cause {
+fn finish_one(
+  edit waiting: Heap<Trail>,
+  group: Group,
+  stakes: [Fraction],
+  max_switches: Int,
+) -> Cause {
   var trail = waiting.pop(carries_more) else panic("chains and loops explain the whole difference")
   var switches = 0
   loop {
@@ -89,7 +91,9 @@ fn finish_one(edit waiting: Heap<Trail>, group: Group, stakes: [Fraction]) -> Ca
   }
 }
 
-pub data Limits { old_max_steps: Size, max_named: Int }
+// Switches are limited, since always changing to the trail that carries most could take exponential
+// time to finish one.
+pub data Limits { old_max_steps: Size, max_named: Int, max_switches: Int = 100 }
 
 spec fn all_fit(causes: [Cause], old_stake: Fraction, stake: Fraction, common: Common) -> Bool {
   old_stake.fits(common)
@@ -142,7 +146,7 @@ pub fn find(
     // What's unexplained is always the difference less the causes so far.
     invariant is_rest(unexplained, causes, old_stake, stakes[company])
 
-    cause = finish_one(edit waiting, group, stakes)
+    cause = finish_one(edit waiting, group, stakes, limits.max_switches)
     was_counted = cause.route is :chain(companies) and companies.size - 1 <= limits.old_max_steps
     if was_counted { continue }
     spec before = unexplained
@@ -162,6 +166,9 @@ pub fn find(
   if unexplained.sign() < 0 { panic("the older module counts only its short chains") }
   causes.sort_with((a, b) => a.stake.is_above(b.stake))
   prove is_rest(unexplained, causes, old_stake, stakes[company])
-  if not unexplained.is_zero() { causes.push(Cause { route: :others, stake: unexplained }) }
+  if not unexplained.is_zero() {
+    causes.push(Cause { route: :others(may_be_larger: false), stake: unexplained })
+  }
+
   causes
 }

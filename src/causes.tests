@@ -2,7 +2,7 @@ import json
 import ./legacy { Legacy }
 import ./ownership
 import ./register { Register }
-import ./samples { Position, Sketch, sample }
+import ./samples { Few, Position, Sketch, sample }
 
 fn old_stake_in(register: Register, company: Int) -> Fraction {
   estimates = Legacy.estimates(json.encode(register))
@@ -62,7 +62,7 @@ test "a trillion equal chains are summed up, and one large one is still named" {
   causes = causes_in(register, register.companies.size - 1, max_named: 2)
   expect causes.map(cause => cause.stake)
     == [Fraction(2, 5), Fraction(3, 5 << 40), Fraction(3, 5).sub(Fraction(3, 5 << 40))]
-  expect causes[2].route == :others
+  expect causes[2].route is :others(_)
 }
 
 // The product of the shares along a route, which fails the test if one of them isn't held.
@@ -97,7 +97,7 @@ test "the causes are real, distinct and add up to the difference" (
         expect ring.size > 1 and ring.first() == ring.last() and not ring.has(group.parent)
         ring + onward
       }
-      :others => panic("every cause was asked for")
+      :others(_) => panic("every cause was asked for")
     }
 
     expect path.last() == company and causes.count(other => other.route == cause.route) == 1
@@ -106,4 +106,46 @@ test "the causes are real, distinct and add up to the difference" (
   }
 
   expect total == stakes[company]
+}
+
+// Floats can't tell nearly equal stakes apart, nor tiny ones.
+type Scale = plain | nearly_equal | tiny
+data Lot { units: Few, odd_shares: Few }
+
+// C0 is the parent, or with tiny stakes is far below it. `lots[n]` has the holders of C(n + 1).
+fn tangle(lots: [[Lot; 5]; 4], scale: Scale) -> Register {
+  unit = if scale == :plain { 1 } else { 10.pow(17) }
+  depth = if scale == :tiny { 18 } else { 0 }
+  var text = "C{-depth}"
+  for number in 1 - depth..=0 { text += "; C{number}: C{number - 1} 1" }
+  for at, held in lots {
+    holdings = List.filled_by(held.size, holder => {
+      "C{holder} {held[holder].units * (unit + held[holder].odd_shares)}"
+    })
+
+    text += "; C{at + 1}: {holdings.join(", ")}"
+  }
+
+  var register = sample(text)
+  for edit company in register.companies { company.classes[0].issued = 64 * unit }
+  register
+}
+
+test "no route is left out for a smaller one without a warning" (
+  lots: [[Lot; 5]; 4],
+  scale: Scale,
+  extra_named: Few,
+  few_switches: Few?,
+) {
+  register = tangle(lots, scale)
+  company = register.companies.size - 1
+  group = Group.of(register)
+  var limits = Limits { old_max_steps: 3, max_named: 1 + extra_named }
+  if few_switches is some(few) { limits.max_switches = few }
+  causes = find(group, ownership.solve(group), company, old_stake_in(register, company), limits)
+  named = causes.filter(cause => cause.route is not :others(_))
+  left_out = causes_in(register, company).filter(cause => not named.has(cause))
+  if left_out.any(hidden => named.any(cause => hidden.stake.is_above(cause.stake))) {
+    expect causes.last()?.route == :others(may_be_larger: true)
+  }
 }
