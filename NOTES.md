@@ -15,6 +15,7 @@
 9. The order of the deals changes nothing in the report.
 10. `--thousands` changes no stake, no control and no refusal, and nothing in a report that's made without it.
 11. No register gets a report if two companies, or two classes of one company, have names that match as README.md describes.
+12. No route is silently left out for a smaller one.
 
 ## Other rules
 - A loop with no outside owner is a set of companies whose profit rights are all held by one another, even if the parent is one of them. A loop that the parent wholly owns is accepted. So is one that holds all of its own votes but not all of its profit rights, where the parent may have a stake of 100% and no control.
@@ -28,7 +29,7 @@
 - A company's total votes, its total profit weight and its profit in cents each have to fit in a signed 64-bit number, in every period too. So do each class's issued shares and each number in a deal. Stakes, totals and a company's rows for the year have no limit.
 - Percentages are rounded to four places for display, so those of the causes may not add up in the last place. A change that's too small to show keeps its sign, as in +0.0000%.
 - If several loops have no outside owner, the refusal names one of them.
-- Where two routes' stakes agree to about 15 digits and only one can be named, it may be either.
+- Where two routes' stakes agree to about 15 digits, or are both below 1e-300, and only one can be named, it may be the smaller. The last line then says `perhaps larger`.
 - Each cause's effect on profit is rounded on the running total, so the cents add up, and two equal causes can differ by a cent.
 - The note on shares in the parent names the holders that have a right to its profit, whether or not they're its subsidiaries, in the order in which its classes first list them. In a period, a class lists its opening holders first, and then those that deals have brought in, by name.
 - A date with a deal starts a period even if its deals change nothing. A name in a deal has to be known even if it buys no shares.

@@ -43,7 +43,7 @@ Two companies, or two classes of one company, are refused if their names match: 
         +16.8000%  -1,512.00  chain Harbor > Mills > Foods > Shops > Kiosks
          +2.7349%    -246.14  loop Foods > Mills > Foods, then Shops > Kiosks
 
-  A tangled group has too many routes to list, so the ten largest are named for each company, or N with `--causes N`, and the rest share a line. Where a stake is spread over hundreds of similar routes, the search can stop early and name one that's smaller than one it leaves out.
+  A tangled group has too many routes to list, so the ten largest are named for each company, or N with `--causes N`, and the rest share a line. Where a stake is spread over hundreds of similar routes, the search can stop early and name one that's smaller than one it leaves out. Whenever that may be so, the last line reads `other chains and loops, perhaps larger (--causes names more)`. Otherwise no route in that line is larger than one that's named.
 
 A random group of 10,000 companies with scattered cross holdings took 2 seconds, and one of 30,000 took 17 seconds and 1.2 GB. Time grows steeply as loops tangle together, since the exact fractions run to thousands of digits: with three random holders each, 200 companies took half a second, and 450 took 21. slow/tangled_groups.py holds such groups to a minute each.
 
@@ -90,7 +90,7 @@ The proofs are about the figures that are handed to the report, and about runs t
   - A company has no rights to profit, or its votes or profit weights don't fit in 64 bits.
   - There are deals or interim results without a year.
 - A register without a year that passes those checks is refused exactly when some of its companies hold all of one another's rights to profit. Which companies the message names is only tested.
-- The stakes on a company's lines of causes add up to its new stake less its old one. The line for the rest takes whatever is left over, so this doesn't show that the named lines are right. It's only tested that their routes are real and the largest, that each carries the stake shown, and that the lines' cents add up.
+- The stakes on a company's lines of causes add up to its new stake less its old one. The line for the rest takes whatever is left over, so this doesn't show that the named lines are right. It's only tested that their routes are real, that they're the largest unless the last line warns otherwise, that each carries the stake shown, and that the lines' cents add up.
 - Each day of a year is in exactly one period, and the parent's and outsiders' portions in a company's two rows for the year add up to its `profit`. How much of that profit each period gets is only tested, and so are the rows' other columns, including Days and Profit.
 - A period's stakes and control are those of the opening holdings plus the deals up to its first day, and no deal falls later in it. Those holdings don't depend on later deals, or on the order of the deals. That the order changes nothing else in the report, such as the order of names, is only tested.
 - No stake is solved in a run that ends with a refusal. It's only tested that a year's first checks miss no period at fault. One that they missed would stop the run when its turn came, with no report.

@@ -17,7 +17,7 @@ pub type Route =
 
 pub data Cause { route: Route, stake: Fraction }
 
-// A company's holder, that one's holder, and so on. The floats only decide the order of the search.
+// A company's holder, that one's holder, and so on. The floats are only for comparing trails.
 type Trail {
   bottom: Int,
   holdings: List<Holding> = [],
@@ -41,14 +41,20 @@ fn Trail.route(self, parent: Int) -> Route? {
   :circuit(ring: companies[..ring_size], onward: companies[ring_size..])
 }
 
-fn Trail.exact_share(self, group: Group) -> Fraction {
+fn Trail.exact_stake(self, group: Group, stakes: [Fraction]) -> Fraction {
   var share = Fraction(1), held = @bottom
   for holding in @holdings {
     share = share.mul(Fraction(holding.part, group.rights[held].profit.whole))
     held = holding.holder
   }
 
-  share
+  share.mul(stakes[held])
+}
+
+// Rounding costs a float about 1e-16 of its value at each step, and all of it near 1e-324. These
+// margins are far wider.
+fn Trail.is_surely_below(self, rough_stake: F64) -> Bool {
+  @rough_stake * (1.0 + 1e-6) + 1e-300 < rough_stake
 }
 
 // The trails that are one step longer, leaving out holders in which the parent has no stake.
@@ -76,7 +82,7 @@ fn finish_one(
   var switches = 0
   loop {
     if trail.route(group.parent) is some(route) {
-      return Cause { route, stake: trail.exact_share(group).mul(stakes[trail.top()]) }
+      return Cause { route, stake: trail.exact_stake(group, stakes) }
     }
 
     var longer = trail.extensions(group, stakes)
@@ -94,6 +100,27 @@ fn finish_one(
 // Switches are limited, since always changing to the trail that carries most could take exponential
 // time to finish one.
 pub data Limits { old_max_steps: Size, max_named: Int, max_switches: Int = 100 }
+
+fn Route.was_counted(self, limits: Limits) -> Bool {
+  self is :chain(companies) and companies.size - 1 <= limits.old_max_steps
+}
+
+// Whether a cause that hasn't been named may carry more than `stake`. Each of them begins with one
+// of the waiting trails, and carries no more than that trail does.
+fn may_hide_larger(
+  waiting: [Trail],
+  stake: Fraction,
+  group: Group,
+  stakes: [Fraction],
+  limits: Limits,
+) -> Bool {
+  rough_stake = stake.roughly()
+  waiting.any(trail => {
+    if trail.is_surely_below(rough_stake) { return false }
+    if trail.route(group.parent) is some(route) and route.was_counted(limits) { return false }
+    trail.exact_stake(group, stakes).is_above(stake)
+  })
+}
 
 spec fn all_fit(causes: [Cause], old_stake: Fraction, stake: Fraction, common: Common) -> Bool {
   old_stake.fits(common)
@@ -147,8 +174,7 @@ pub fn find(
     invariant is_rest(unexplained, causes, old_stake, stakes[company])
 
     cause = finish_one(edit waiting, group, stakes, limits.max_switches)
-    was_counted = cause.route is :chain(companies) and companies.size - 1 <= limits.old_max_steps
-    if was_counted { continue }
+    if cause.route.was_counted(limits) { continue }
     spec before = unexplained
     spec carried = cause.stake
     unexplained = unexplained.sub(cause.stake)
@@ -167,7 +193,10 @@ pub fn find(
   causes.sort_with((a, b) => a.stake.is_above(b.stake))
   prove is_rest(unexplained, causes, old_stake, stakes[company])
   if not unexplained.is_zero() {
-    causes.push(Cause { route: :others(may_be_larger: false), stake: unexplained })
+    may_be_larger = causes.last() is some(smallest)
+      and unexplained.is_above(smallest.stake)
+      and may_hide_larger(waiting.unordered(), smallest.stake, group, stakes, limits)
+    causes.push(Cause { route: :others(may_be_larger), stake: unexplained })
   }
 
   causes

@@ -10,9 +10,15 @@ fn old_stake_in(register: Register, company: Int) -> Fraction {
   Fraction.of_integers(estimate.numerator, estimate.denominator)
 }
 
-fn causes_in(register: Register, company: Int, max_named: Int = Int.max_value()) -> List<Cause> {
+fn causes_in(
+  register: Register,
+  company: Int,
+  max_named: Int = Int.max_value(),
+  max_switches: Int? = none,
+) -> List<Cause> {
   group = Group.of(register)
-  limits = Limits { old_max_steps: 3, max_named }
+  var limits = Limits { old_max_steps: 3, max_named }
+  if max_switches is some(few) { limits.max_switches = few }
   find(group, ownership.solve(group), company, old_stake_in(register, company), limits)
 }
 
@@ -139,13 +145,17 @@ test "no route is left out for a smaller one without a warning" (
 ) {
   register = tangle(lots, scale)
   company = register.companies.size - 1
-  group = Group.of(register)
-  var limits = Limits { old_max_steps: 3, max_named: 1 + extra_named }
-  if few_switches is some(few) { limits.max_switches = few }
-  causes = find(group, ownership.solve(group), company, old_stake_in(register, company), limits)
+  causes = causes_in(register, company, 1 + extra_named, few_switches)
   named = causes.filter(cause => cause.route is not :others(_))
   left_out = causes_in(register, company).filter(cause => not named.has(cause))
   if left_out.any(hidden => named.any(cause => hidden.stake.is_above(cause.stake))) {
     expect causes.last()?.route == :others(may_be_larger: true)
   }
+}
+
+test "a search that stops early doesn't warn of ties, or of chains that were counted" {
+  holdings = each("H: X 30, Y 30, Z 30; T: H 60, P 40", "H: X 50, Y 50; T: H 60, A 40")
+  register = sample("P; A: P 100; X: A 100; Y: A 100; Z: A 100; {holdings}")
+  causes = causes_in(register, 6, max_named: 1, max_switches: 0)
+  expect causes[1].route == :others(may_be_larger: false)
 }

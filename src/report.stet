@@ -131,7 +131,9 @@ fn describe(comparison: Comparison, route: Route) -> Text {
     :chain(companies) => "chain {names(comparison, companies)}"
     :circuit(ring, onward) if onward.is_empty() => "loop {names(comparison, ring)}"
     :circuit(ring, onward) => "loop {names(comparison, ring)}, then {names(comparison, onward)}"
-    :others(may_be_larger) => "other chains and loops{if may_be_larger { ", perhaps larger" } else { "" }} (--causes names more)"
+    :others(may_be_larger) if may_be_larger =>
+      "other chains and loops, perhaps larger (--causes names more)"
+    :others(_) => "other chains and loops (--causes names more)"
   }
 }
 
