@@ -1,7 +1,9 @@
 // These tests run the real main on registers that can't be read.
 import json
+import sim
 import system { FakeDisk, FakeEnv, FakeLog, FakeStdout }
 import ./main
+import ./year_model { YearSketch }
 
 with Env = FakeEnv.new(),
   Fs, Disk = FakeDisk.new(),
@@ -29,4 +31,95 @@ test "a mistake among a company's holders gives the line, the company and the ho
   (holders, reason) =
     each((`"Foods": 6, "Foods": 1`, "appears twice"), (`"Foods": -6`, "must be at least 0"))
   expect refusal_of(with_holders(holders)) == "line 32: Mills: the holder Foods: {reason}"
+}
+
+// A field as it's written. `owner` is its company or deal, and `is_label` says if it names that.
+data Field {
+  name: Text,
+  owner: Text?,
+  is_label: Bool,
+  is_holder: Bool,
+  object: Int,
+  start: Int,
+  value: Int,
+  end: Int,
+}
+
+// JSON with one field on each line, and where in it each field went.
+type Layout { is_reversed: Bool, text: Text = "", fields: List<Field> = [] }
+
+// `key` is the nearest field that `node` is in.
+fn Layout.add(edit self, node: json.Node, key: Str, outer: Text?) {
+  if node.as_list() is some(items) {
+    @text += "["
+    for item in items {
+      if not @text.ends_with("[") { @text += ",\n" }
+      @add(item, key, outer)
+    }
+
+    @text += "]"
+    return
+  }
+
+  members = node.as_object() else return @text.add(node.json())
+  label = if key == "companies" { "name" } else if key == "deals" { "date" } else { "" }
+  prefix = if key == "deals" { "the deal on " } else { "" }
+  owner = node.at(label).as_text().map(text => prefix + text) else outer
+  object = @text.size
+  @text += "\{"
+  for member in if @is_reversed { members.list().reversed() } else { members.list() } {
+    @text += if @text.ends_with("\{") { "\n" } else { ",\n" }
+    start = @text.size
+    @text += "{json.quote(member.name)}: "
+    value = @text.size
+    @add(member.value, member.name, owner)
+    is_label = member.name == label
+    is_holder = key == "holders" or key == "bought"
+    end = @text.size
+    @fields.push(Field { name: member.name, owner, is_label, is_holder, object, start, value, end })
+  }
+
+  @text += "}"
+}
+
+type Slip = repeated | unknown | missing | wrong_type | not_json | not_utf8
+
+const required = ["parent", "companies", "profit", "classes", "issued", "first", "last", "company"]
+
+test "any slip in any field gives its line, its company or deal, its holder and a reason" (
+  sketch: YearSketch,
+  is_reversed: Bool,
+  slip: Slip,
+) {
+  var layout = Layout { is_reversed }
+  document = json.parse(json.encode(sketch.register()))
+  layout.add(document.root(), "", none)
+  fields = layout.fields.filter(field => match slip {
+    :missing => field.is_label or required.has(field.name)
+    :unknown => not field.is_holder and not year_model.calendar.has(field.name)
+    else => true
+  })
+
+  field = sim.one_of(fields)
+  text = layout.text
+  before = text[..field.start]
+  name = text[field.start..field.value]
+  after = text[field.end..]
+  (pieces, at, reason): (List<[u8]>, Int, Str) = match slip {
+    :repeated => ([text[..field.end], ", ", text[field.start..]], field.end, "appears twice")
+    :unknown => ([before, `"colour": 1, `, text[field.start..]], field.start, "isn't allowed")
+    :missing if after.starts_with(",") => ([before, after[1..]], field.object, "is needed")
+    :missing => ([before.trim_suffix(",\n"), after], field.object, "is needed")
+    :wrong_type => ([before, name, "true", after], field.start, "must be a")
+    :not_json => ([before, name, "six", after], field.start, "syntax error")
+    :not_utf8 => ([before, name, ['"', 0xe9, '"'], after], field.start, "UTF-8")
+  }
+
+  var expected = "line {text[..at].count("\n") + 1}: "
+  is_named = not field.is_label or slip is :repeated | :unknown
+  if is_named and field.owner is some(owner) { expected += "{owner}: " }
+  if field.is_holder { expected += "the holder {field.name}: " }
+  message = refusal_of(concat(pieces))
+  expect message.starts_with(expected) and message.contains(reason)
+  expect message.count("line ") == 1 and message.contains("the holder") == field.is_holder
 }
