@@ -25,6 +25,7 @@
 - The old Python code still turns share classes into direct percentages. Only the following of chains is replaced.
 - A name that's blank or has a control character is refused. Of two matching names, the refusal gives the second. Capitals follow Unicode's default rules, so "Straße" matches "STRASSE" and "Strasse".
 - An unknown or repeated field in the register is refused, so that a misspelling can't change a stake.
+- The line in a refusal is that of the name or the value at fault, and of the second if a field is repeated. For a missing field, it's the line on which the object that lacks it opens. Where a company's name or a deal's date can't be read, its position is given, counting from 0, as in `deals[0].date`.
 - A company is refused if none of its shares has a right to profit. One with no votes is accepted, and nobody controls it.
 - A company's total votes, its total profit weight and its profit in cents each have to fit in a signed 64-bit number, in every period too. So do each class's issued shares and each number in a deal. Stakes, totals and a company's rows for the year have no limit.
 - Percentages are rounded to four places for display, so those of the causes may not add up in the last place. A change that's too small to show keeps its sign, as in +0.0000%.

@@ -31,6 +31,10 @@ Votes that are suspended by law can be entered as a class with no votes: put tho
 
 Two companies, or two classes of one company, are refused if their names match: that is, if they differ only in capitals, in white space at either end, in the kind or amount of white space between words (no-break spaces included), or in whether an accent is typed separately. "Cafe" and "Café" are different names. Other look-alikes aren't caught, such as a Cyrillic "М" for a Latin "M", another kind of hyphen, or an invisible character. The parent, holders and deals need the exact spelling.
 
+If a field is repeated, unknown, missing or can't be read, the refusal gives the line and the reason. It also names the company or gives the deal's date, where that can be read, and names any holder at fault:
+
+    crosshold: line 32: Mills: the holder Foods: appears twice
+
 ## The report
 [examples/harbor.txt](examples/harbor.txt) is a whole report. It has:
 

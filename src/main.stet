@@ -8,6 +8,7 @@ import ./comparison
 import ./group { ClosedLoop }
 import ./ownership
 import ./periods
+import ./places
 import ./register { Mistake, Register }
 import ./report
 
@@ -67,7 +68,7 @@ fn main() -> u8 {
   unit: Unit = if options.thousands { :thousands } else { :cents }
   text = report_on(Register.read(source), options.causes, unit) catch e {
     return complain(refused, match e {
-      json.Error(malformed) => "{malformed}"
+      json.Error(malformed) => places.explain(source, malformed)
       Mistake(mistake) => mistake.message()
       ClosedLoop(closed) => closed.message()
     })

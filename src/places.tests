@@ -1,5 +1,4 @@
 // These tests run the real main on registers that can't be read.
-import json
 import sim
 import system { FakeDisk, FakeEnv, FakeLog, FakeStdout }
 import ./main
@@ -122,4 +121,34 @@ test "any slip in any field gives its line, its company or deal, its holder and 
   message = refusal_of(concat(pieces))
   expect message.starts_with(expected) and message.contains(reason)
   expect message.count("line ") == 1 and message.contains("the holder") == field.is_holder
+}
+
+test "a holder is named however it's written, on the line of the name or value at fault" {
+  (holders, start) = each(
+    ("\"Foods\": 6,\r\n\"\\u0046oods\":\r\n1", "line 33: Mills: the holder Foods: appears twice"),
+    ("\"Foods\":\n-6", "line 33: Mills: the holder Foods: must be at least 0"),
+    ("\" \":\n6", `line 32: Mills: the holder " ": its name can't be blank`),
+    (`"A.\"]}, B\\": 1.5`, `line 32: Mills: the holder A."]}, B\: must be a whole number`),
+    (`"Foods": 1,000`, "line 32: Mills: the holder Foods: must be JSON"),
+    (`"P": 1, Foods: 1`, "line 32: Mills: must be JSON"),
+  )
+  expect refusal_of(concat([each("", "\u{feff}"), with_holders(holders)])).starts_with(start)
+}
+
+test "the field is given too, with its position where no name can be read" {
+  (source, message) = each(
+    (`{"companies": [{"classes": [{}], "name": "A"}]}`, `A: "classes[0].issued": is needed`),
+    (`{"companies": [{"name": " "}]}`, `"companies[0].name": can't be blank`),
+    (`{"deals": [{"date": 20260101}]}`, `"deals[0].date": must be a string`),
+    (`{"yeer": 1}`, `"yeer": yeer isn't allowed here. Did you mean year?`),
+    ("", "must be JSON, but is empty"),
+  )
+  expect refusal_of(source) == "line 1: {message}"
+}
+
+const scraps = ["\{", "}", "[", "]", ",", ":", `"`, `\`, `"companies":`, `"name":`, "1", "\n"]
+
+test "a file of any brackets and quotes is refused with a line" (picks: List<u8>) {
+  source = picks.map(pick => scraps[Int(pick) % scraps.size]).join("")
+  expect refusal_of(source).starts_with("line ")
 }
