@@ -69,6 +69,7 @@ fn main() -> u8 {
   text = report_on(Register.read(source), options.causes, unit) catch e {
     return complain(refused, match e {
       json.Error(malformed) => places.explain(source, malformed)
+      Mistake(:not_a_date(written)) => places.explain_date(source, written)
       Mistake(mistake) => mistake.message()
       ClosedLoop(closed) => closed.message()
     })

@@ -59,8 +59,8 @@ test "a year with no deals has its own tables, and then one period with the usua
 
 test "a year needs real dates, in order" {
   (first, last, reason) = each(
-    ("2026-02-30", "2026-12-31", `"2026-02-30" isn't a real date in the form YYYY-MM-DD`),
-    ("2026-01-01", "31/12/2026", `"31/12/2026" isn't a real date in the form YYYY-MM-DD`),
+    ("2026-02-30", "2026-12-31", `line 1: "2026-02-30" isn't a real date in the form YYYY-MM-DD`),
+    ("2026-01-01", "31/12/2026", `line 1: "31/12/2026" isn't a real date in the form YYYY-MM-DD`),
     ("2026-01-02", "2026-01-01", "the year ends on 2026-01-01, before it begins on 2026-01-02"),
   )
   expect refusal_of(Register { ..sample("P"), year: Year { first, last } }) == reason

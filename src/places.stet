@@ -1,7 +1,7 @@
 // Says where in the register's file a mistake is. The file may not be JSON at all, so this follows
 // just its quotes, brackets and commas.
 import json
-import ./register { Name }
+import ./register { Mistake, Name }
 
 const blank = ascii_set(" \t\r\n")
 
@@ -142,4 +142,24 @@ pub fn explain(source: [u8], malformed: json.Error) -> Text {
   }
 
   describe(source, offset, malformed.path, reason)
+}
+
+// The parts of the field `name`, if there is one.
+fn Part.parts_of(self, name: Str) -> List<Part> { @field(name)?.parts() else [] }
+
+// Looks in the order in which dates are read: the year's, the deals' and then the interim results'.
+fn find_date(register: Part, written: Str) -> Int? {
+  deal_dates = register.parts_of("deals").filter_map(deal => deal.field("date"))
+  for date in register.parts_of("year") + deal_dates {
+    if date.text() == written { return date.value }
+  }
+
+  interims = register.parts_of("companies").flat_map(company => company.parts_of("profit_to"))
+  interims.first_where(interim => interim.name() == written)?.start
+}
+
+// The refusal for a date in `source` that can't be read.
+pub fn explain_date(source: [u8], written: Str) -> Text {
+  offset = find_date(Part.whole(source), written) else panic("a refused date is in the file")
+  describe(source, offset, "", Mistake.not_a_date(written).message())
 }

@@ -152,3 +152,22 @@ test "a file of any brackets and quotes is refused with a line" (picks: List<u8>
   source = picks.map(pick => scraps[Int(pick) % scraps.size]).join("")
   expect refusal_of(source).starts_with("line ")
 }
+
+test "a date that can't be read gives its line too" {
+  register = [
+    `{"parent": "P", "companies": [{"name": "P", "profit": 0, "classes": [{"issued": 1}],`,
+    `  "profit_to": {"2026-06-30": 0}}],`,
+    `"year": {"first": "2026-01-01",`,
+    `  "last": "2026-12-31"},`,
+    `"deals": [{"company": "P", "date": "2026-04-01"},`,
+    `  {"company": "P", "date": "2026-05-01"}]}`,
+  ].join("\n")
+  (date, place) = each(
+    ("2026-06-30", "line 2: P"),
+    ("2026-01-01", "line 3"),
+    ("2026-12-31", "line 4"),
+    ("2026-05-01", "line 6: the deal on 1/5/26"),
+  )
+  expect refusal_of(register.replace(date, each("1/5/26", `1\/5\/26`)))
+    == "{place}: \"1/5/26\" isn't a real date in the form YYYY-MM-DD"
+}
