@@ -58,9 +58,10 @@ A register may also have a `year`, which includes both of its dates and may have
 "deals": [{"date": "2026-10-01", "company": "Ferries", "class": "ordinary",
            "bought": {"Harbor": 400, "Mills": -50}, "new_shares": 100}]
 ```
-- **Deals.** The classes give the opening holdings. From the start of its date, a deal adds `bought` to each named holding (negative for a sale), and `new_shares` to the class's issued shares (negative for a cancellation). `class` defaults to ordinary, `bought` to none and `new_shares` to 0. Deals come in any order, and for those of one date only the combined result counts. Gains on deals aren't worked out.
+- **Deals.** The classes give the opening holdings. From the start of its date, a deal adds `bought` to each named holding (negative for a sale), and `new_shares` to the class's issued shares (negative for a cancellation). `class` defaults to ordinary, `bought` to none and `new_shares` to 0. Deals come in any order, and for those of one date only the combined result counts. Two equal deals both count, so one that's pasted twice is applied twice. Gains on deals aren't worked out.
 - **Periods.** The year's first day starts a period, and so does every other date with a deal.
 - **Profit.** `profit` is for the whole year. A company may also give interim results, such as `"profit_to": {"2026-06-30": -43000}`: its profit from the year's start through each date. They start no period. Between known figures, profit accrues evenly by day. The profit through each period's last day is rounded to the nearest cent, with ties to even, and the period has that figure less the previous period's.
+- **A company that's formed or wound up during the year** needs shares all year, since one with none is refused. If it's formed on 1 April, enter its first shares and holders as its opening holdings, and give it `"profit_to": {"2026-03-31": 0}`. If it's wound up on 30 September, leave its last holdings in place, and give its whole `profit` as the interim result for that date. It then has no profit outside its life. Its Days, its votes and the stakes through it still count all year, so enter the shares that it buys or gives up in other companies as deals.
 - **The report** begins with the two profit tables for the year. A company's row in the first adds up the periods in which it was controlled, and its row in the second the others. Then each period has a whole report of its own, as in [examples/takeover.txt](examples/takeover.txt).
 - **Refused** are `deals` or `profit_to` without a `year`, a year that ends before it begins, a date that isn't a real YYYY-MM-DD, a deal outside the year, an interim date outside it or on its last day, and a deal that names an unknown company, class or holder. So are opening holdings, or any period, that would be refused as a register by itself, and a period with a count of shares below zero. The message gives the first date of the earliest such period.
 
@@ -103,11 +104,11 @@ The proofs are about the figures that are handed to the report, and about runs t
 - In one period, or in a register without a year, Profit is at its nearest thousand. So are Parent and Outsiders, whenever their nearest thousands add up to it. Whether the report rounds any other part of a sum up or down is only tested.
 - Adding, subtracting, multiplying and dividing fractions is exact.
 
-**Only tested,** besides: the old stakes and old outsiders' profit, which come from Python; the report's totals; and its note on shares in the parent. On generated groups of six companies, with two classes of shares and the parent anywhere in the list, every cell of the printed report is compared with a slow model that works from the share classes (src/model.tests). A script checks the stakes and portions that the built program prints for 3,000 companies.
+**Only tested,** besides: the old stakes and old outsiders' profit, which come from Python; the report's totals; its note on shares in the parent; and the line and names in a refusal. On generated groups of six companies, with two classes of shares and the parent anywhere in the list, every cell of the printed report is compared with a slow model that works from the share classes (src/model.tests). A script checks the stakes and portions that the built program prints for 3,000 companies.
 
 Which years, deals and periods are refused, and the date in the message, are only tested too. Generated years of six days are compared with a slow model (src/year_model.tests), and a script checks every period of a year with 500 companies and deals on 100 dates. Another times refusals at that size.
 
 That `--thousands` changes no stake, control or refusal is only tested. Generated groups and years are run with and without it, and every cell is compared with a slow model (src/thousands_model.tests). The scripts check the three sums on their large registers too.
 
 ## The code
-legacy/chain_ownership.py is the older module, which src/legacy.stet calls in a sandbox. src/comparison.stet joins up the other modules, and is the place to start reading. src/periods.stet calls it for each period of a year, and src/amounts.stet rounds the figures for the report. [NOTES.md](NOTES.md) has the finer rules.
+legacy/chain_ownership.py is the older module, which src/legacy.stet calls in a sandbox. src/comparison.stet joins up the other modules, and is the place to start reading. src/periods.stet calls it for each period of a year, src/amounts.stet rounds the figures for the report, and src/places.stet finds where in the file a mistake is. [NOTES.md](NOTES.md) has the finer rules.

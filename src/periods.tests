@@ -249,3 +249,9 @@ test "a deal changes no stake and no control before its date" (sketch: YearSketc
   expected = stake_tables(without_later)
   expect stake_tables(register)[..expected.size] == expected
 }
+
+test "two equal deals both count" {
+  deal = `{"date": "2026-05-01", "company": "A", "bought": {"P": 10}}`
+  expect report_on(with_deals("P; A: P 60", [deal, deal]))
+    == report_on(with_deals("P; A: P 60", [deal.replace("10", "20")]))
+}
