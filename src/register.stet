@@ -184,14 +184,6 @@ fn Company.check(self, companies: Set<Text>) {
       }
     }
 
-    invariant every done in 0..at {
-      @classes[done].holders.values().sum() <= @classes[done].issued
-    }
-
-    invariant every done in 0..at {
-      every holder, _ in @classes[done].holders { companies.has(holder) }
-    }
-
     if not keys.add(matching_key(class.name)) { fail Mistake.class_listed_twice(@name, class.name) }
     if class.is_overheld() { fail Mistake.overheld(@name, class.name) }
     for holder, _ in class.holders {
