@@ -25,7 +25,7 @@
 - The old Python code still turns share classes into direct percentages. Only the following of chains is replaced.
 - A name that's blank or has a control character is refused. Of two matching names, the refusal gives the second. Capitals follow Unicode's default rules, so "Straße" matches "STRASSE" and "Strasse".
 - An unknown or repeated field in the register is refused, so that a misspelling can't change a stake.
-- The line in a refusal is that of the name or the value at fault, and of the second if a field is repeated. For a missing field, it's the line on which the object that lacks it opens. Where a company's name or a deal's date can't be read, its position is given, counting from 0, as in `deals[0].date`.
+- The line in a refusal is that of the name or the value at fault, and of the second if a field is repeated. For a missing field, it's the line on which the object that lacks it opens. Where a company's name or a deal's date can't be read, the holder at fault is given, or else the field's position, counting from 0, as in `deals[0].date`.
 - A company is refused if none of its shares has a right to profit. One with no votes is accepted, and nobody controls it.
 - A company's total votes, its total profit weight and its profit in cents each have to fit in a signed 64-bit number, in every period too. So do each class's issued shares and each number in a deal. Stakes, totals and a company's rows for the year have no limit.
 - Percentages are rounded to four places for display, so those of the causes may not add up in the last place. A change that's too small to show keeps its sign, as in +0.0000%.
@@ -38,6 +38,6 @@
 - Opening holdings are refused even if a deal on the year's first day would mend them, and the message gives that day. Mistakes in dates and in deals' names are reported before those of any period.
 - Counts of days have commas, like other numbers, as in 1,096 days.
 - A company's row for the year adds up its periods' rounded figures, so splitting a period can move a cent between the parent and outsiders.
-- With `--thousands`, the report begins with `Amounts are in thousands, and may not add up because of rounding.`, and each amount is its figure in cents to the nearest thousand, with a tie going to the even one. That includes totals and changes. An amount that shows as 0 has no sign, and its line is still printed.
+- With `--thousands`, the report begins with `Amounts are in thousands, and may not add up because of rounding.`, and each amount is its figure in cents to the nearest thousand, with a tie going to the even one. That includes changes, and totals that don't repeat a table's only row with any cents. An amount that shows as 0 has no sign, and its line is still printed.
 - Rules 1, 6 and 7 hold of the thousands that are shown: Parent and Outsiders add up to Profit in every row and total, a company's lines of causes to its Change, and its two Profits for the year to its rounded `profit`. Where the nearest thousands don't, the whole stays, and as few parts as it takes are rounded the other way. Those closest to halfway go first, and of equals, the one that's printed last.
 - In thousands, Old outsiders shows the same as Outsiders whenever their cents are the same, even if Outsiders was rounded the other way.
