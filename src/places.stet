@@ -108,11 +108,13 @@ fn holder_of(around: [Part]) -> Text? {
   if Name.of(holder) is none { json.quote(holder) } else { holder }
 }
 
+fn line_at(source: [u8], offset: Int) -> Int { 1 + source[..offset].count(byte => byte == '\n') }
+
 // `path` is like companies[2].classes[0].issued, or is empty. It's shown only as far as no name can
 // stand for it.
 fn describe(source: [u8], offset: Int, path: Str, reason: Str) -> Text {
   around = parts_around(source, offset)
-  var place = "line {1 + source[..offset].count(byte => byte == '\n')}: ", field = path
+  var place = "line {line_at(source, offset)}: ", field = path
   if owner_of(around) is some(owner) {
     place += "{owner}: "
     field = path.cut('.').1 else ""
@@ -130,9 +132,9 @@ fn describe(source: [u8], offset: Int, path: Str, reason: Str) -> Text {
 // The refusal for an error from reading `source`.
 pub fn explain(source: [u8], malformed: json.Error) -> Text {
   var offset: Int = malformed.offset else source.find_invalid_utf8() else return "{malformed}"
-  var reason = malformed.reason.unquoted()
 
-  // The reason for an unknown field begins with a line of its own.
+  // The reasons for a syntax error and for an unknown field have the line in them already.
+  var reason = malformed.reason.unquoted().replace("line {line_at(source, offset)}, ", "")
   is_unknown = reason.starts_with("line ")
   if is_unknown and reason.cut_text(": ").1 is some(rest) { reason = rest }
 

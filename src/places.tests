@@ -88,8 +88,8 @@ const required = ["parent", "companies", "profit", "classes", "issued", "first",
 test "any slip in any field gives its line, its company or deal, its holder and a reason" (
   sketch: YearSketch,
   is_reversed: Bool,
-  slip: Slip,
 ) {
+  slip = each(Slip.all)
   var layout = Layout { is_reversed }
   document = json.parse(json.encode(sketch.register()))
   layout.add(document.root(), "", none)
@@ -129,6 +129,7 @@ test "a holder is named however it's written, on the line of the name or value a
     ("\"Foods\":\n-6", "line 33: Mills: the holder Foods: must be at least 0"),
     ("\" \":\n6", `line 32: Mills: the holder " ": its name can't be blank`),
     (`"A.\"]}, B\\": 1.5`, `line 32: Mills: the holder A."]}, B\: must be a whole number`),
+    (`"P": six`, "line 32: Mills: the holder P: must be JSON, but has a syntax error at column 18"),
     (`"Foods": 1,000`, "line 32: Mills: the holder Foods: must be JSON"),
     (`"P": 1, Foods: 1`, "line 32: Mills: must be JSON"),
   )
