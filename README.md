@@ -29,7 +29,7 @@ Building needs Python 3.11 or later and a C compiler. Keep the folder main.forei
 
 Votes that are suspended by law can be entered as a class with no votes: put those shares in a class of their own, with a `votes_per_share` of 0.
 
-Two companies, or two classes of one company, are refused if their names match: that is, if they differ only in capitals, in white space at either end, in the kind or amount of white space between words (no-break spaces included), or in whether an accent is typed separately. "Cafe" and "Café" are different names. Other look-alikes aren't caught, such as a Cyrillic "М" for a Latin "M", another kind of hyphen, or an invisible character. The parent, holders and deals need the exact spelling.
+Two companies, or two classes of one company, are refused if their names match: that is, if they differ only in capitals, in white space at either end, in the kind or amount of white space between words (no-break spaces included), or in whether an accent is typed separately. Capitals follow Unicode's default rules, so "Straße" matches "STRASSE" and "Strasse". "Cafe" and "Café" are different names. Other look-alikes aren't caught, such as a Cyrillic "М" for a Latin "M", another kind of hyphen, or an invisible character. Nor are Turkish capitals, so "YILDIZ" matches "Yildiz" but doesn't match "Yıldız". The parent, holders and deals need the exact spelling.
 
 If a field is repeated, unknown, missing or can't be read, the refusal gives the line and the reason. It also names the company or gives the deal's date, where that can be read, and names any holder at fault:
 
