@@ -4,7 +4,7 @@ import random
 import system { FakeDisk, FakeEnv, FakeLog, FakeStdout }
 import ./main
 import ./model
-import ./register { Deal, Money }
+import ./register { Deal, Money, ShareClass }
 import ./samples { example, sample }
 import ./year_model { DayOfYear, YearSketch }
 
@@ -98,7 +98,7 @@ test "interim results need a year, even if there are none" {
 }
 
 test "the examples' reports" {
-  name = each("takeover", "interim_results", "founder_shares", "four_days")
+  name = each("takeover", "interim_results", "founder_shares", "four_days", "equal_deals")
   expect run(example("{name}.json")) == 0 and Stdout.out == example("{name}.txt")
 }
 
@@ -151,6 +151,20 @@ test "every name in a deal has to be known, even if no shares move" {
     == "the deal on 2026-05-01 names {reason}"
 }
 
+test "an unknown name in a late deal is refused ahead of an earlier period's mistake" {
+  register = with_deals("P; A: P 60", [
+    `{"date": "2026-03-01", "company": "A", "bought": {"P": 50}}`,
+    `{"date": "2026-09-01", "company": "A", "bought": {"Nobody": 1}}`,
+  ])
+  expect refusal_of(register) == "the deal on 2026-09-01 names Nobody, which isn't a listed company"
+}
+
+test "a company can't be wound up by buying in and cancelling all of its shares" {
+  deal = `{"date": "2026-10-01", "company": "A", "bought": {"P": -80}, "new_shares": -100}`
+  expect refusal_of(with_deals("P; A: P 80", [deal]))
+    == "in the period from 2026-10-01: A: none of its shares has a right to profit"
+}
+
 test "a cancellation has to leave enough shares" {
   (cancelled, reason) = each(
     ("41", "holdings of its ordinary shares are above 100%"),
@@ -167,6 +181,33 @@ test "a deal on the first day doesn't excuse the opening holdings" {
   sale = `{"date": "2026-01-01", "company": "A", "bought": {"B": -1}}`
   register = with_deals(each("P; A: B 100; B: A 100", "P; A: B 101; B"), [sale])
   expect refusal_of(register).starts_with("at the opening on 2026-01-01: ")
+}
+
+test "a loop that's closed at the opening is refused, though the parent buys in that day" {
+  deal = `{"date": "2026-01-01", "company": "A", "bought": {"B": -60, "P": 60}}`
+  expect refusal_of(with_deals("P; A: B 100; B: A 100", [deal]))
+    == "at the opening on 2026-01-01: a loop has no outside owner: A, B"
+}
+
+// X lists B before A, but gives B a right to profit only in its second class.
+fn with_second_class(take register: Register) -> Register {
+  second = ShareClass { name: "second", issued: 1, holders: Map.of_pairs([("B", 1)]) }
+  register.companies[1].classes.push(second)
+  register
+}
+
+test "the order of a company's holders decides which of two closed loops above it is named" {
+  closed = "P; X: B 0, A 1; A: A 100; B: B 100"
+  expect refusal_of(with_second_class(sample(closed))) == "a loop has no outside owner: B"
+  expect refusal_of(with_second_class(in_2026(closed)))
+    == "at the opening on 2026-01-01: a loop has no outside owner: B"
+
+  closed_later = with_deals(closed.replace("100", "99"), [
+    `{"date": "2026-05-01", "company": "B", "new_shares": -1}`,
+    `{"date": "2026-05-01", "company": "A", "new_shares": -1}`,
+  ])
+  expect refusal_of(with_second_class(closed_later))
+    == "in the period from 2026-05-01: a loop has no outside owner: A"
 }
 
 test "a period's profit has to fit in 64 bits, but a row for the year needn't" {

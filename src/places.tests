@@ -172,3 +172,28 @@ test "a date that can't be read gives its line too" {
   expect refusal_of(register.replace(date, each("1/5/26", `1\/5\/26`)))
     == "{place}: \"1/5/26\" isn't a real date in the form YYYY-MM-DD"
 }
+
+test "an interim date that isn't real names its own company, and not the first with interims" {
+  register = [
+    `{"parent": "P", "year": {"first": "2026-01-01", "last": "2026-12-31"}, "companies": [`,
+    `{"name": "P", "profit": 0, "classes": [{"issued": 1}]},`,
+    `{"name": "Foods", "profit": 9, "profit_to": {"2026-06-30": 5}, "classes": [{"issued": 1}]},`,
+    `{"name": "Mills", "profit": 9, "profit_to": {"2026-06-31": 5}, "classes": [{"issued": 1}]}]}`,
+  ].join("\n")
+  expect refusal_of(register)
+    == `line 4: Mills: "2026-06-31" isn't a real date in the form YYYY-MM-DD`
+}
+
+test "a bad date that's written several times is given in the year, or else in the first deal" {
+  register = [
+    `{"parent": "P", "companies": [{"name": "P", "profit": 0, "classes": [{"issued": 1}],`,
+    `  "profit_to": {"soon": 0}}],`,
+    `"deals": [{"company": "P", "date": "soon"},`,
+    `  {"company": "P", "date": "soon"}],`,
+    `"year": {"last": "DATE",`,
+    `  "first": "DATE"}}`,
+  ].join("\n")
+  (date, place) = each(("soon", "line 5"), ("2026-01-01", "line 3: the deal on soon"))
+  expect refusal_of(register.replace("DATE", date))
+    == "{place}: \"soon\" isn't a real date in the form YYYY-MM-DD"
+}

@@ -29,12 +29,13 @@ fn output_of(options: Str, source: [u8]) -> Text {
 }
 
 test "the examples' reports in thousands" {
-  name = each("one_loop", "ties", "large_and_small", "late_takeover", "idle_parent")
+  name = each("one_loop", "ties", "large_and_small", "late_takeover", "idle_parent", "two_loops")
   expect output_of("--thousands", example("{name}.json")).bytes == example("{name}.thousands.txt")
 }
 
 test "without the option, amounts are in cents" {
-  expect output_of("", example("one_loop.json")).bytes == example("one_loop.txt")
+  name = each("one_loop", "own_shares", "turkish_names")
+  expect output_of("", example("{name}.json")).bytes == example("{name}.txt")
 }
 
 test "the option works with --causes, in either order" {
