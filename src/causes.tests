@@ -89,7 +89,7 @@ test "the causes are real, distinct and add up to the difference" (
   company: Position,
 ) {
   register = sketch.register()
-  group = Group.of(register) catch _ { return }  // group.tests checks which ones are refused.
+  group = Group.of(register) catch _ { return }  // loops.tests checks which ones are refused.
   stakes = ownership.solve(group)
   causes = causes_in(register, company)
   var total = old_stake_in(register, company)

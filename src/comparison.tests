@@ -1,7 +1,7 @@
 import ./samples { Sketch, sample }
 
 test "the lines for a company add up to its changes, to the cent" (sketch: Sketch, few: Bool) {
-  // group.tests checks which ones are refused.
+  // loops.tests checks which ones are refused.
   comparison = compare(sketch.register(), if few { 1 } else { 1000 }) catch _ { return }
   for company in comparison.companies {
     var stake = company.old_stake, outside_cents = i128(company.old_outside_profit.units)

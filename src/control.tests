@@ -47,7 +47,7 @@ test "votes decide control, and rights to profit don't" {
 
 test "control matches a show of hands, counted from the share classes" (sketch: Sketch) {
   register = sketch.register()
-  group = Group.of(register) catch _ { return }  // group.tests checks which ones are refused.
+  group = Group.of(register) catch _ { return }  // loops.tests checks which ones are refused.
   var allies = Set<Text>()
   allies.add(register.parent)
   for _ in register.companies {

@@ -1,6 +1,5 @@
 import ./legacy { Holding }
-import ./register { ShareClass }
-import ./samples { Sketch, has_set_with_no_outside_owner, sample }
+import ./samples { sample }
 
 test "the older module gives the percentages, and a company's own shares have no votes" {
   rights = Group.of(sample("P; A: P 48, A 10")).rights[1]
@@ -8,36 +7,4 @@ test "the older module gives the percentages, and a company's own shares have no
   expect rights.profit
     == Percentages { whole: 100, holdings: [parents, Holding { holder: 1, part: 10 }] }
   expect rights.votes == Percentages { whole: 90, holdings: [parents] }
-}
-
-test "a loop with no outside owner is refused, and only its members are named" {
-  expect Group.of(sample("P; A: B 100; B: A 100; C: A 100")) fails ClosedLoop {
-    companies: ["A", "B"],
-  }
-
-  expect Group.of(sample("P; A: A 100")) fails ClosedLoop { companies: ["A"] }
-  expect Group.of(sample("P: A 100; A: P 100")) fails ClosedLoop { companies: ["P", "A"] }
-}
-
-test "one share outside a loop is enough, even if it's the parent's" {
-  _ = Group.of(sample(each("P; A: B 99; B: A 100", "P; A: P 1, B 99; B: A 100")))
-}
-
-test "an outsider who has only votes doesn't own a loop" {
-  var register = sample("P; A: B 100; B: A 100")
-  register.companies[1].classes.push(ShareClass { name: "golden", issued: 1, profit_weight: 0 })
-  expect Group.of(register) fails ClosedLoop { .. }
-}
-
-test "a group is refused exactly when some of its companies have no outside owner" (
-  sketch: Sketch,
-) {
-  register = sketch.register()
-  if has_set_with_no_outside_owner(register) {
-    expect Group.of(register) fails ClosedLoop { .. }
-    expect check_loops(register) fails ClosedLoop { .. }
-  } else {
-    _ = Group.of(register)
-    check_loops(register)
-  }
 }

@@ -5,7 +5,7 @@ import json
 import system
 import ./amounts { Unit }
 import ./comparison
-import ./group { ClosedLoop }
+import ./loops { ClosedLoop }
 import ./ownership
 import ./periods
 import ./places

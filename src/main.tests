@@ -118,7 +118,7 @@ test "a report is about the parent, wherever that's listed" {
 
 test "every figure in the tables matches a slow model's" (sketch: Sketch) {
   register = sketch.register()
-  if has_set_with_no_outside_owner(register) { return }  // group.tests checks that it's refused.
+  if has_set_with_no_outside_owner(register) { return }  // loops.tests checks that it's refused.
   sections = sections_for(register)
   expect sections[..sections.size - 1] == Model.of(register).tables()
 }
@@ -142,7 +142,7 @@ fn chosen_causes(missed: [Missed], lines: [Row], max_named: Int) -> List<Missed>
 
 test "the causes' lines match a slow model's list of every route" (sketch: Sketch, limit: Few) {
   register = sketch.register()
-  if has_set_with_no_outside_owner(register) { return }  // group.tests checks that it's refused.
+  if has_set_with_no_outside_owner(register) { return }  // loops.tests checks that it's refused.
   max_named = if limit == 0 { Int.max_value() } else { limit }
   sections = sections_for(register, max_named)
   printed = sections[sections.size - 1]

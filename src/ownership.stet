@@ -2,7 +2,8 @@
 // company is the sum, over that company's holders, of the holder's share times the stake in the
 // holder.
 import ./fraction { Fraction }
-import ./group { Group, held_by, is_closed_set }
+import ./group { Group }
+import ./loops { held_by, is_closed_set }
 import ./legacy { Holding, Percentages }
 
 part proofs/ownership

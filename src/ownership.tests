@@ -43,7 +43,7 @@ test "a stake is what reaches the parent if everyone keeps paying out what they 
   sketch: Sketch,
 ) {
   register = sketch.register()
-  group = Group.of(register) catch _ { return }  // group.tests checks which ones are refused.
+  group = Group.of(register) catch _ { return }  // loops.tests checks which ones are refused.
   shares = register.companies.map(
     payer => register.companies.map(holder => dividend_share(payer, holder.name))
   )

@@ -1,5 +1,5 @@
-// Checks the older module's percentages against the share classes that they came from. Nothing can
-// be proved of Python, so this is what ties the other proofs to the register.
+// Adds up share classes, and checks the older module's percentages against them. Nothing can be
+// proved of Python, so that check is what ties the other proofs to the register.
 import ./legacy { Holding, Percentages, Rights }
 import ./register { Company, Register, ShareClass }
 
@@ -47,20 +47,31 @@ pub spec fn describe(rights: [Rights], register: Register) -> Bool {
   }
 }
 
-// One right in a company, added up over its classes.
-type Tally { whole: Int, parts: Map<Text, Int> }
+// A register's companies, and the position of each by its name.
+type Directory { companies: [Company], positions: Map<Text, Size> }
+  claim every name, at in @positions { at < @companies.size and @companies[at].name == name }
 
-fn Tally.of(classes: [ShareClass], right: Right) -> Tally {
+fn Directory.of(companies: [Company]) -> Directory {
+  claim identical(result.companies, companies)
+
+  var positions = Map<Text, Size>()
+  for at, company in companies { positions[company.name] = at }
+  Directory { companies, positions }
+}
+
+// One right in a company, over all of its classes. A holder has a holding for each class that gives
+// it any.
+fn Directory.add_up(self, classes: [ShareClass], right: Right) -> Percentages {
   claim result.whole == classes.sum(class => class.issued * per_share(class, right))
   claim every name: Text {
-    (result.parts.get(name) else 0) == held_in(classes, right, name)
+    given_to(result.holdings, @companies, name) == held_in(classes, right, name)
   }
 
-  var whole = 0, parts = Map<Text, Int>()
+  var whole = 0, holdings = List<Holding>()
   for at, class in classes {
     invariant whole == classes[..at].sum(each => each.issued * per_share(each, right))
     invariant every name: Text {
-      (parts.get(name) else 0) == held_in(classes[..at], right, name)
+      given_to(holdings, @companies, name) == held_in(classes[..at], right, name)
     }
 
     weight = match right {
@@ -69,46 +80,74 @@ fn Tally.of(classes: [ShareClass], right: Right) -> Tally {
     }
 
     whole += class.issued * weight
+    holdings.reserve(class.holders.size)
     for holder, shares in class.holders {
       invariant every name: Text {
-        (parts.get(name) else 0)
+        given_to(holdings, @companies, name)
           == held_in(classes[..at], right, name)
             + if _rest.has(name) { 0 } else { (class.holders.get(name) else 0) * weight }
       }
 
-      parts.get_or_insert(holder, 0) += shares * weight
+      part = shares * weight
+      if part > 0 { holdings.push(Holding { holder: @positions[holder], part }) }
     }
   }
 
-  Tally { whole, parts }
+  Percentages { whole, holdings }
 }
 
-fn matches(given: Percentages, companies: [Company], company: Company, right: Right) -> Bool {
-  claim result == is_right(given, companies, company, right)
+// Each company's rights to profit. Takes a register that has passed `Register.check`.
+pub fn of_profit(register: Register) -> List<Percentages> {
+  directory = Directory.of(register.companies)
+  register.companies.map(company => directory.add_up(company.classes, :profit))
+}
 
-  var left = Tally.of(company.classes, right)
-  if right == :votes { left.whole -= left.parts.swap_remove(company.name) else 0 }
-  spec due = left.parts
+fn Directory.parts_by_name(self, holdings: [Holding]) -> Map<Text, Int> {
+  claim every name: Text {
+    (result.get(name) else 0) == given_to(holdings, @companies, name)
+  }
+
+  var parts = Map<Text, Int>()
+  for at, holding in holdings {
+    invariant every name: Text {
+      (parts.get(name) else 0) == given_to(holdings[..at], @companies, name)
+    }
+
+    parts.get_or_insert(@companies[holding.holder].name, 0) += holding.part
+  }
+
+  parts
+}
+
+fn Directory.matches(self, given: Percentages, company: Company, right: Right) -> Bool {
+  claim result == is_right(given, @companies, company, right)
+
+  expected = @add_up(company.classes, right)
+  var whole: Int = expected.whole, left = @parts_by_name(expected.holdings)
+  if right == :votes { whole -= left.swap_remove(company.name) else 0 }
+  spec due = left
   for at, holding in given.holdings {
     invariant every name: Text {
-      (left.parts.get(name) else 0)
-        == (due.get(name) else 0) - given_to(given.holdings[..at], companies, name)
+      (left.get(name) else 0)
+        == (due.get(name) else 0) - given_to(given.holdings[..at], @companies, name)
     }
 
-    holder = companies.get(holding.holder) else return false
-    left.parts.get_or_insert(holder.name, 0) -= holding.part
+    holder = @companies.get(holding.holder) else return false
+    left.get_or_insert(holder.name, 0) -= holding.part
   }
 
-  left.whole == given.whole and left.parts.all((_, part) => part == 0)
+  whole == given.whole and left.all((_, part) => part == 0)
 }
 
+// Takes a register that has passed `Register.check`.
 pub fn are_right(rights: [Rights], register: Register) -> Bool {
   claim result == describe(rights, register)
 
   if rights.size != register.companies.size { return false }
+  directory = Directory.of(register.companies)
   for at, company in register.companies {
-    if not matches(rights[at].profit, register.companies, company, :profit) { return false }
-    if not matches(rights[at].votes, register.companies, company, :votes) { return false }
+    if not directory.matches(rights[at].profit, company, :profit) { return false }
+    if not directory.matches(rights[at].votes, company, :votes) { return false }
   }
 
   true

@@ -3,7 +3,7 @@ import ./accrual { Accrual }
 import ./comparison { Comparison, Totals }
 import ./dates { Day, Span }
 import ./deals { Changes, DatedDeal }
-import ./group { ClosedLoop, Group }
+import ./loops { ClosedLoop }
 import ./ownership
 import ./register { Company, Mistake, Money, Register, Year }
 
@@ -131,16 +131,24 @@ fn book_period(
   register
 }
 
+// No period has the opening holdings if there's a deal on the first day, so they're checked too.
+// `Register.read` has found all of their mistakes but a closed loop.
+fn check_opening(opening: Register, year: Year) {
+  loops.check_classes(opening, :first_listed) catch closed {
+    fail Mistake.at_opening(year.first, closed.message())
+  }
+}
+
 // Refuses the earliest period that's at fault. The registers aren't kept, since each is as large as
 // the opening one.
-fn check_periods(
-  spans: [Span],
-  opening: Register,
-  dated: [DatedDeal],
-  take accruals: List<Accrual>,
-) {
+fn check_periods(spans: [Span], opening: Register, dated: [DatedDeal], accruals: [Accrual]) {
+  // Booking a period uses up its profit, and each is booked again when it's solved.
+  var trial_accruals = copy accruals
   for span in spans {
-    group.check_loops(book_period(span, opening, dated, edit accruals)) catch e {
+    {
+      register = book_period(span, opening, dated, edit trial_accruals)
+      loops.check_classes(register, :first_entitled)
+    } catch e {
       fail Mistake.in_period(dates.write(span.first), match e {
         Mistake(mistake) => mistake.message()
         ClosedLoop(closed) => closed.message()
@@ -180,11 +188,8 @@ pub fn compare(register: Register, written: Year, max_named: Int) -> Periods {
   year = Span.of(written)
   dated = deals.read(register, year)
   var accruals = register.companies.map(company => Accrual.of(company, year))
-
-  // No period has the opening holdings if there's a deal on the first day.
-  _ = Group.of(register) catch closed { fail Mistake.at_opening(written.first, closed.message()) }
-
   spans = year.cut_before(dated.map(deal => deal.day))
+  check_opening(register, written)
   check_periods(spans, register, dated, accruals)
 
   var in_order = List<Period>()

@@ -74,7 +74,7 @@ proof fn has_no_peak(group: Group, gaps: [Int]) {
     }
 
     // This contradicts Group's claim.
-    prove at_peak.has(true) and is_closed_set(group.rights, at_peak)
+    prove at_peak.has(true) and is_closed_set(group.rights.map(company => company.profit), at_peak)
   }
 }
 
