@@ -32,7 +32,7 @@ fn complain(exit_code: u8, message: Str) -> u8 {
   io.report(exit_code, "crosshold: {system.unquoted_line(message)}")
 }
 
-fn report_on(register: Register, max_named: Int, unit: Unit) -> Text {
+fn write_report(register: Register, max_named: Int, unit: Unit) -> Text {
   year = register.year else return report.write(comparison.compare(register, max_named), unit)
   report.write_year(periods.compare(register, year, max_named), unit)
 }
@@ -66,7 +66,7 @@ fn main() -> u8 {
   options = cli.read<Options>("crosshold") catch e { return cli.report(e) }
   source = io.read(options.register.path()) catch e { return complain(unreadable, "{e}") }
   unit: Unit = if options.thousands { :thousands } else { :cents }
-  text = report_on(Register.read(source), options.causes, unit) catch e {
+  text = write_report(Register.read(source), options.causes, unit) catch e {
     return complain(refused, match e {
       json.Error(malformed) => places.explain(source, malformed)
       Mistake(:not_a_date(written)) => places.explain_date(source, written)

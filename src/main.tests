@@ -1,22 +1,12 @@
-// These tests run the real main, and the real Python module, on a simulated disk.
-import system { FakeDisk, FakeEnv, FakeLog, FakeStdout }
+// These tests run the real main.
+import ./command { Outcome, refusal_of, refusal_of_file, report_on, report_on_file, run }
 import ./fraction { Fraction }
 import ./model { Missed, Model, Row }
 import ./register { Money }
-import ./samples { Few, Sketch, has_set_with_no_outside_owner, sample }
-
-const harbor: [u8] = embed "../examples/harbor.json"
-const harbor_report: [u8] = embed "../examples/harbor.txt"
-
-with Env = FakeEnv.new(),
-  Fs, Disk = FakeDisk.new(),
-  Log = FakeLog.new(),
-  Stdout, Console = FakeStdout.new()
+import ./samples { Few, Sketch, example, has_set_with_no_outside_owner, sample }
 
 test "the example's report" {
-  Fs.files["in"] = harbor
-  Env.arguments = ["in"]
-  expect main() == 0 and Stdout.out == harbor_report
+  expect report_on_file(example("harbor.json")).bytes == example("harbor.txt")
 }
 
 test "a refused register gets a reason and no figures" {
@@ -26,82 +16,63 @@ test "a refused register gets a reason and no figures" {
     ("P; A: Q 1", "A: the holder Q isn't a listed company (leave outside shareholders out)"),
     ("P; A; A", "A is listed twice"),
   )
-  Fs.files["in"] = json.encode(sample(register)).into_bytes()
-  Env.arguments = each(["in"], ["--thousands", "in"])
-  expect main() == 1 and Stdout.out == "" and Log.lines == ["crosshold: {reason}"]
+  expect refusal_of(sample(register), each("", "--thousands")) == reason
 }
 
 test "a missing file is told apart from a refused one" {
-  Env.arguments = ["in"]
-  expect main() == 2 and Log.lines == [`crosshold: "in": no such file or folder`]
+  expect run(none)
+    == Outcome { exit_code: 2, messages: [`crosshold: "in": no such file or folder`] }
 }
 
 test "a profit that isn't a 64-bit number of cents is refused, and not rounded" {
   profit = each("0.001", "92233720368547758.08", "-92233720368547758.09")
-  Fs.files["in"] = harbor.replace("215000", profit)
-  Env.arguments = ["in"]
-  expect main() == 1 and Stdout.out == "" and Log.lines.size == 1
+  _ = refusal_of_file(example("harbor.json").replace("215000", profit))
 }
 
 test "a wrong option gets no report" {
-  Fs.files["in"] = harbor
-  Env.arguments = ["--causes", "0", "in"]
-  expect main() == 2 and Stdout.out == ""
+  outcome = run(example("harbor.json"), "--causes 0")
+  expect outcome.exit_code == 2 and outcome.output == ""
 }
 
 test "lost output isn't a success" {
-  Fs.files["in"] = harbor
-  Env.arguments = ["in"]
-  Stdout.lost = true
-  expect main() == 3
+  expect run(example("harbor.json"), loses_output: true).exit_code == 3
 }
 
 test "the report says how shares in the parent are treated" {
-  Fs.files["in"] = json.encode(sample("P: A 10; A: P 80")).into_bytes()
-  Env.arguments = ["in"]
-  expect main() == 0 and Stdout.out.contains("Shares in the parent held by A change no stake")
+  report = report_on(sample("P: A 10; A: P 80"))
+  expect report.contains("Shares in the parent held by A change no stake")
 }
 
 test "causes beyond the number asked for share one line" {
-  Fs.files["in"] = harbor
-  Env.arguments = ["--causes", "1", "in"]
-  expect main() == 0
-  expect Stdout.out.ends_with("+2.7349%    -246.14  other chains and loops (--causes names more)\n")
+  report = report_on_file(example("harbor.json"), "--causes 1")
+  expect report.ends_with("+2.7349%    -246.14  other chains and loops (--causes names more)\n")
 }
 
 test "the report says when the two calculations agree" {
-  Fs.files["in"] = json.encode(sample(each("P", "P; A: P 80; B: A 50"))).into_bytes()
-  Env.arguments = ["in"]
-  expect main() == 0 and Stdout.out.ends_with("\nThe old calculation missed nothing.\n")
+  report = report_on(sample(each("P", "P; A: P 80; B: A 50")))
+  expect report.ends_with("\nThe old calculation missed nothing.\n")
 }
 
 test "the largest profits cross to Python and back, and their total is exact" {
   var register = sample("P; A: P 1; B")
   for edit company in register.companies { company.profit = Money.units(Int.max_value()) }
-  Fs.files["in"] = json.encode(register).into_bytes()
-  Env.arguments = ["in"]
-  expect main() == 0
-  expect Stdout.out.contains(
+  expect report_on(register).contains(
     "184,467,440,737,095,516.14  922,337,203,685,477.58  183,545,103,533,410,038.56  183,545,103,533,410,038.56"
   )
 }
 
 test "a damaged register gets either a report or a reason" (position: u16, new_byte: u8?) {
-  var input = copy harbor
+  var input = copy example("harbor.json")
   index = Int(position) % input.size
   if new_byte is some(byte) { input[index] = byte } else { input.truncate(index) }
-  Fs.files["in"] = input
-  Env.arguments = ["in"]
-  outcome = (main(), Stdout.out.is_empty(), Log.lines.size)
-  expect outcome == (0, false, 0) or outcome == (1, true, 1)
+  outcome = run(input)
+  ending = (outcome.exit_code, outcome.output.is_empty(), outcome.messages.size)
+  expect ending == (0, false, 0) or ending == (1, true, 1)
 }
 
 // Runs the command, and cuts its report into sections, lines and cells.
 fn sections_for(register: Register, max_named: Int = 10) -> List<List<Row>> {
-  Fs.files["in"] = json.encode(register).into_bytes()
-  Env.arguments = ["--causes", "{max_named}", "in"]
-  expect main() == 0 and Log.lines.is_empty()
-  model.cut_up(Stdout.out.utf8_lossy())
+  model.cut_up(report_on(register, "--causes {max_named}"))
 }
 
 test "a report is about the parent, wherever that's listed" {
@@ -186,15 +157,11 @@ fn with_companies(first: Str, second: Str) -> List<u8> {
 
 test "a company that's entered twice is refused, though its name is typed another way" {
   (first, second) = each(("Mills", "Mills "), ("Caf\u{e9}", "Cafe\u{301}"))
-  Fs.files["in"] = with_companies(first, second)
-  Env.arguments = ["in"]
-  expect main() == 1 and Stdout.out == "" and Log.lines == ["crosshold: {second} is listed twice"]
+  expect refusal_of_file(with_companies(first, second)) == "{second} is listed twice"
 }
 
 test "an accent makes another company" {
-  Fs.files["in"] = with_companies("Cafe", "Café")
-  Env.arguments = ["in"]
-  expect main() == 0 and Stdout.out.utf8_lossy() == """
+  expect report_on_file(with_companies("Cafe", "Café")) == """
     Stakes of P
     Company  Controlled  Group's votes  Old stake  New stake   Change  Exactly
     Cafe     yes               6 of 10   60.0000%   60.0000%  0.0000%  3/5

@@ -1,35 +1,11 @@
 // These tests run the real main on registers that have a year.
 import json
 import random
-import system { FakeDisk, FakeEnv, FakeLog, FakeStdout }
-import ./main
+import ./command { refusal_of, refusal_of_file, report_on, report_on_file, run }
 import ./model
 import ./register { Deal, Money, ShareClass }
 import ./samples { example, sample }
 import ./year_model { DayOfYear, YearSketch }
-
-with Env = FakeEnv.new(),
-  Fs, Disk = FakeDisk.new(),
-  Log = FakeLog.new(),
-  Stdout, Console = FakeStdout.new()
-
-fn run(source: [u8]) -> u8 {
-  Fs.files["in"] = source
-  Env.arguments = ["in"]
-  Stdout.out = []
-  Log.lines = []
-  main.main()
-}
-
-fn report_on(register: Register) -> Text {
-  expect run(json.encode(register)) == 0 and Log.lines.is_empty()
-  Stdout.out.utf8_lossy()
-}
-
-fn refusal_of(register: Register) -> Text {
-  expect run(json.encode(register)) == 1 and Stdout.out.is_empty() and Log.lines.size == 1
-  Log.lines[0].trim_prefix("crosshold: ")
-}
 
 fn in_2026(companies: Str) -> Register {
   Register { ..sample(companies), year: Year { first: "2026-01-01", last: "2026-12-31" } }
@@ -74,7 +50,7 @@ test "opening holdings are refused as they are without a year" {
 
 test "a null year isn't taken for a missing one" {
   source = json.encode(sample("P")).replace(`{"parent"`, `{"year": null, "parent"`)
-  expect run(source) == 1 and Stdout.out.is_empty()
+  _ = refusal_of_file(source)
 }
 
 test "interim results start no period" {
@@ -94,12 +70,12 @@ test "interim results need a year, even if there are none" {
   var register = sample("P")
   register.companies[0].profit_to = Map()
   expect refusal_of(register) == "`profit_to` needs a `year`"
-  expect run(json.encode(register).replace(`"profit_to":{}`, `"profit_to":null`)) == 1
+  _ = refusal_of_file(json.encode(register).replace(`"profit_to":{}`, `"profit_to":null`))
 }
 
 test "the examples' reports" {
   name = each("takeover", "interim_results", "founder_shares", "four_days", "equal_deals")
-  expect run(example("{name}.json")) == 0 and Stdout.out == example("{name}.txt")
+  expect report_on_file(example("{name}.json")).bytes == example("{name}.txt")
 }
 
 fn with_deals(companies: Str, entries: [Str]) -> Register {
@@ -243,11 +219,6 @@ test "a year's report, or the date of its refusal, matches a slow model's" (sket
     == expected.map(period => "\n{period.heading}\n\n{report_on(period.register)}").join("")
 }
 
-fn outcome_of(register: Register) -> (u8, Text, List<Text>) {
-  exit_code = run(json.encode(register))
-  (exit_code, Stdout.out.utf8_lossy(), Log.lines)
-}
-
 test "the order of the deals, and of the holders in each, changes nothing" (
   sketch: YearSketch,
   seed: Int,
@@ -259,7 +230,7 @@ test "the order of the deals, and of the holders in each, changes nothing" (
     deal.bought = Map.of(deal.bought.entry_list().reversed(), entry => (entry.key, entry.value))
   }
 
-  expect outcome_of(Register { ..register, deals: shuffled }) == outcome_of(register)
+  expect run(json.encode(Register { ..register, deals: shuffled })) == run(json.encode(register))
 }
 
 test "new holders of the parent are named in one order, whichever deal comes first" {

@@ -1,20 +1,7 @@
 // These tests run the real main on registers that can't be read.
 import sim
-import system { FakeDisk, FakeEnv, FakeLog, FakeStdout }
-import ./main
+import ./command { refusal_of_file }
 import ./year_model { YearSketch }
-
-with Env = FakeEnv.new(),
-  Fs, Disk = FakeDisk.new(),
-  Log = FakeLog.new(),
-  Stdout, Console = FakeStdout.new()
-
-fn refusal_of(source: [u8]) -> Text {
-  Fs.files["in"] = source
-  Env.arguments = ["in"]
-  expect main.main() == 1 and Stdout.out.is_empty() and Log.lines.size == 1
-  Log.lines[0].trim_prefix("crosshold: ")
-}
 
 // Mills's holders are on line 32.
 fn with_holders(holders: [u8]) -> List<u8> {
@@ -29,7 +16,7 @@ fn with_holders(holders: [u8]) -> List<u8> {
 test "a mistake among a company's holders gives the line, the company and the holder" {
   (holders, reason) =
     each((`"Foods": 6, "Foods": 1`, "appears twice"), (`"Foods": -6`, "must be at least 0"))
-  expect refusal_of(with_holders(holders)) == "line 32: Mills: the holder Foods: {reason}"
+  expect refusal_of_file(with_holders(holders)) == "line 32: Mills: the holder Foods: {reason}"
 }
 
 // A field as it's written. `owner` is its company or deal, and `is_label` says if it names that.
@@ -118,7 +105,7 @@ test "any slip in any field gives its line, its company or deal, its holder and 
   is_named = not field.is_label or slip is :repeated | :unknown
   if is_named and field.owner is some(owner) { expected += "{owner}: " }
   if field.is_holder { expected += "the holder {field.name}: " }
-  message = refusal_of(concat(pieces))
+  message = refusal_of_file(concat(pieces))
   expect message.starts_with(expected) and message.contains(reason)
   expect message.count("line ") == 1 and message.contains("the holder") == field.is_holder
 }
@@ -133,7 +120,7 @@ test "a holder is named however it's written, on the line of the name or value a
     (`"Foods": 1,000`, "line 32: Mills: the holder Foods: must be JSON"),
     (`"P": 1, Foods: 1`, "line 32: Mills: must be JSON"),
   )
-  expect refusal_of(concat([each("", "\u{feff}"), with_holders(holders)])).starts_with(start)
+  expect refusal_of_file(concat([each("", "\u{feff}"), with_holders(holders)])).starts_with(start)
 }
 
 test "the field is given too, with its position where no name can be read" {
@@ -144,14 +131,14 @@ test "the field is given too, with its position where no name can be read" {
     (`{"yeer": 1}`, `"yeer": yeer isn't allowed here. Did you mean year?`),
     ("", "must be JSON, but is empty"),
   )
-  expect refusal_of(source) == "line 1: {message}"
+  expect refusal_of_file(source) == "line 1: {message}"
 }
 
 const scraps = ["\{", "}", "[", "]", ",", ":", `"`, `\`, `"companies":`, `"name":`, "1", "\n"]
 
 test "a file of any brackets and quotes is refused with a line" (picks: List<u8>) {
   source = picks.map(pick => scraps[Int(pick) % scraps.size]).join("")
-  expect refusal_of(source).starts_with("line ")
+  expect refusal_of_file(source).starts_with("line ")
 }
 
 test "a date that can't be read gives its line too" {
@@ -169,7 +156,7 @@ test "a date that can't be read gives its line too" {
     ("2026-12-31", "line 4"),
     ("2026-05-01", "line 6: the deal on 1/5/26"),
   )
-  expect refusal_of(register.replace(date, each("1/5/26", `1\/5\/26`)))
+  expect refusal_of_file(register.replace(date, each("1/5/26", `1\/5\/26`)))
     == "{place}: \"1/5/26\" isn't a real date in the form YYYY-MM-DD"
 }
 
@@ -180,7 +167,7 @@ test "an interim date that isn't real names its own company, and not the first w
     `{"name": "Foods", "profit": 9, "profit_to": {"2026-06-30": 5}, "classes": [{"issued": 1}]},`,
     `{"name": "Mills", "profit": 9, "profit_to": {"2026-06-31": 5}, "classes": [{"issued": 1}]}]}`,
   ].join("\n")
-  expect refusal_of(register)
+  expect refusal_of_file(register)
     == `line 4: Mills: "2026-06-31" isn't a real date in the form YYYY-MM-DD`
 }
 
@@ -194,6 +181,6 @@ test "a bad date that's written several times is given in the year, or else in t
     `  "first": "DATE"}}`,
   ].join("\n")
   (date, place) = each(("soon", "line 5"), ("2026-01-01", "line 3: the deal on soon"))
-  expect refusal_of(register.replace("DATE", date))
+  expect refusal_of_file(register.replace("DATE", date))
     == "{place}: \"soon\" isn't a real date in the form YYYY-MM-DD"
 }

@@ -1,46 +1,27 @@
 // These tests run the real main with --thousands.
 import json
-import system { FakeDisk, FakeEnv, FakeLog, FakeStdout }
-import ./main
+import ./command { Outcome, report_on, report_on_file, run }
 import ./model { Row }
 import ./register { Deal, Money, Register, Year }
 import ./samples { Few, Sketch, example, sample }
 import ./thousands_model
 import ./year_model { YearSketch }
 
-with Env = FakeEnv.new(),
-  Fs, Disk = FakeDisk.new(),
-  Log = FakeLog.new(),
-  Stdout, Console = FakeStdout.new()
-
-fn run(options: Str, source: [u8]) -> (u8, Text, List<Text>) {
-  Fs.files["in"] = source
-  Env.arguments = "{options} in".words().map(word => Text(word))
-  Stdout.out = []
-  Log.lines = []
-  exit_code = main.main()
-  (exit_code, Stdout.out.utf8_lossy(), Log.lines)
-}
-
-fn output_of(options: Str, source: [u8]) -> Text {
-  (exit_code, output, messages) = run(options, source)
-  expect exit_code == 0 and messages.is_empty()
-  output
-}
-
 test "the examples' reports in thousands" {
   name = each("one_loop", "ties", "large_and_small", "late_takeover", "idle_parent", "two_loops")
-  expect output_of("--thousands", example("{name}.json")).bytes == example("{name}.thousands.txt")
+  expect report_on_file(example("{name}.json"), "--thousands").bytes
+    == example("{name}.thousands.txt")
 }
 
 test "without the option, amounts are in cents" {
   name = each("one_loop", "own_shares", "turkish_names")
-  expect output_of("", example("{name}.json")).bytes == example("{name}.txt")
+  expect report_on_file(example("{name}.json")).bytes == example("{name}.txt")
 }
 
 test "the option works with --causes, in either order" {
   options = each("--causes 1 --thousands", "--thousands --causes 1")
-  expect output_of(options, example("long_chain.json")).bytes == example("long_chain.thousands.txt")
+  expect report_on_file(example("long_chain.json"), options).bytes
+    == example("long_chain.thousands.txt")
 }
 
 fn with_profits(companies: Str, profits: [Money]) -> Register {
@@ -51,7 +32,7 @@ fn with_profits(companies: Str, profits: [Money]) -> Register {
 
 // The report's sections, lines and cells, after its first line.
 fn in_thousands(register: Register) -> List<List<Row>> {
-  model.cut_up(output_of("--thousands", json.encode(register)))[1..]
+  model.cut_up(report_on(register, "--thousands"))[1..]
 }
 
 test "portions add up to their profit, and moving one makes no difference from the old" {
@@ -62,7 +43,7 @@ test "portions add up to their profit, and moving one makes no difference from t
 test "the first line warns that a row such as this one may not add up" {
   var register = with_profits("P; A: P 5000, A 1", [0, 3000])
   register.companies[1].classes[0].issued = 10_000
-  sections = model.cut_up(output_of("--thousands", json.encode(register)))
+  sections = model.cut_up(report_on(register, "--thousands"))
   expect sections[0] == [["Amounts are in thousands, and may not add up because of rounding."]]
   expect sections[2][3] == ["A", "3", "2", "1", "2", "0"]
 }
@@ -97,13 +78,13 @@ test "a company's causes add up to its change, though each is under half a thous
 test "a company's two rows for the year add up to its profit, and a total of one row repeats it" {
   // Ferries makes 453.70 while it's controlled, and 1,346.30 before that.
   sections =
-    model.cut_up(output_of("--thousands", example("takeover.json").replace("365000", "1800")))
+    model.cut_up(report_on_file(example("takeover.json").replace("365000", "1800"), "--thousands"))
   expect sections[2][3] == ["Ferries", "92", "1", "1", "0", "0", "0"]
   expect sections[3][2] == ["Ferries", "273", "1", "0", "1", "1", "0"]
 
   // Here it makes 151.23 and 448.77.
   smaller =
-    model.cut_up(output_of("--thousands", example("takeover.json").replace("365000", "600")))
+    model.cut_up(report_on_file(example("takeover.json").replace("365000", "600"), "--thousands"))
   expect smaller[2][3] == ["Ferries", "92", "0", "0", "0", "0", "0"]
   expect smaller[3][2..]
     == [["Ferries", "273", "1", "0", "1", "1", "0"], ["Total", "1", "0", "1", "1", "0"]]
@@ -118,12 +99,14 @@ fn check_against_model(take register: Register, extra_causes: Few, has_round_pro
   }
 
   source = json.encode(register)
-  (exit_code, in_cents, messages) = run("--causes {1 + extra_causes}", source)
+  in_cents = run(source, "--causes {1 + extra_causes}")
   options = "--causes {1 + extra_causes} --thousands"
-  if exit_code == 0 {
-    expect model.cut_up(output_of(options, source)) == thousands_model.sections_for(in_cents)
+  if in_cents.exit_code == 0 {
+    expected = thousands_model.sections_for(in_cents.output)
+    expect model.cut_up(report_on_file(source, options)) == expected
   } else {
-    expect exit_code == 1 and run(options, source) == (1, "", messages)
+    refused = Outcome { exit_code: 1, messages: in_cents.messages }
+    expect in_cents == refused and run(source, options) == refused
   }
 }
 
