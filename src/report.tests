@@ -1,142 +1,136 @@
-// These tests run the real main with --thousands.
-import json
-import ./command { Outcome, report_on, report_on_file, run }
-import ./model { Row }
-import ./register { Deal, Money, Register, Year }
-import ./samples { Few, Sketch, example, sample }
-import ./thousands_model
-import ./year_model { YearSketch }
+// The report in cents on a register without a year. periods.tests and thousands.tests have the
+// rest.
+import ./command { report_on, report_on_file }
+import ./model { Missed, Model, Row }
+import ./register { Money, Register }
+import ./samples { Few, Sketch, example, has_set_with_no_outside_owner, sample }
 
-test "the examples' reports in thousands" {
-  name = each("one_loop", "ties", "large_and_small", "late_takeover", "idle_parent", "two_loops")
-  expect report_on_file(example("{name}.json"), "--thousands").bytes
-    == example("{name}.thousands.txt")
+test "the example's report" {
+  expect report_on_file(example("harbor.json")).bytes == example("harbor.txt")
 }
 
-test "without the option, amounts are in cents" {
-  name = each("one_loop", "own_shares", "turkish_names")
-  expect report_on_file(example("{name}.json")).bytes == example("{name}.txt")
+test "the report on a company that holds its own shares, and some of the parent's" {
+  expect report_on_file(example("own_shares.json")).bytes == example("own_shares.txt")
 }
 
-test "the option works with --causes, in either order" {
-  options = each("--causes 1 --thousands", "--thousands --causes 1")
-  expect report_on_file(example("long_chain.json"), options).bytes
-    == example("long_chain.thousands.txt")
+test "the report says how shares in the parent are treated" {
+  report = report_on(sample("P: A 10; A: P 80"))
+  expect report.contains("Shares in the parent held by A change no stake")
 }
 
-fn with_profits(companies: Str, profits: [Money]) -> Register {
-  var register = sample(companies)
-  for at, edit company in register.companies { company.profit = profits[at] }
+test "causes beyond the number asked for share one line" {
+  report = report_on_file(example("harbor.json"), "--causes 1")
+  expect report.ends_with("+2.7349%    -246.14  other chains and loops (--causes names more)\n")
+}
+
+test "the report says when the two calculations agree" {
+  report = report_on(sample(each("P", "P; A: P 80; B: A 50")))
+  expect report.ends_with("\nThe old calculation missed nothing.\n")
+}
+
+test "the largest profits cross to Python and back, and their total is exact" {
+  var register = sample("P; A: P 1; B")
+  for edit company in register.companies { company.profit = Money.units(Int.max_value()) }
+  expect report_on(register).contains(
+    "184,467,440,737,095,516.14  922,337,203,685,477.58  183,545,103,533,410,038.56  183,545,103,533,410,038.56"
+  )
+}
+
+// Runs the command, and cuts its report into sections, lines and cells.
+fn sections_for(register: Register, max_named: Int = 10) -> List<List<Row>> {
+  model.cut_up(report_on(register, "--causes {max_named}"))
+}
+
+test "a report is about the parent, wherever that's listed" {
+  var register = sample("A: P 50; B: P 51, A 49; P: B 10")
+  register.parent = "P"
+  expect sections_for(register)[0] == [
+    ["Stakes of P"],
+    ["Company", "Controlled", "Group's votes", "Old stake", "New stake", "Change", "Exactly"],
+    ["A", "no", "50 of 100", "50.0000%", "50.0000%", "0.0000%", "1/2"],
+    ["B", "yes", "51 of 100", "75.5000%", "75.5000%", "0.0000%", "151/200"],
+    ["Shares in the parent held by B change no stake: what reaches the parent stays there."],
+  ]
+}
+
+test "every figure in the tables matches a slow model's" (sketch: Sketch) {
+  register = sketch.register()
+  if has_set_with_no_outside_owner(register) { return }  // loops.tests checks that it's refused.
+  sections = sections_for(register)
+  expect sections[..sections.size - 1] == Model.of(register).tables()
+}
+
+// Each line has to name the largest route that's left, and the rest have to share a line. Routes
+// can tie, so this takes the report's choice from `lines`.
+fn chosen_causes(missed: [Missed], lines: [Row], max_named: Int) -> List<Missed> {
+  var unnamed = copy missed, causes = List<Missed>()
+  for line in lines[..min(missed.size, max_named)] {
+    at = unnamed.find_where(cause => cause.route == line[2]) else panic("a named route was missed")
+    cause = unnamed.remove(at)
+    expect not unnamed.any(other => other.stake.is_above(cause.stake))
+    causes.push(cause)
+  }
+
+  if unnamed.is_empty() { return causes }
+  var stake = Fraction(0)
+  for cause in unnamed { stake = stake.add(cause.stake) }
+  causes + [Missed { route: "other chains and loops (--causes names more)", stake }]
+}
+
+test "the causes' lines match a slow model's list of every route" (sketch: Sketch, limit: Few) {
+  register = sketch.register()
+  if has_set_with_no_outside_owner(register) { return }  // loops.tests checks that it's refused.
+  max_named = if limit == 0 { Int.max_value() } else { limit }
+  sections = sections_for(register, max_named)
+  printed = sections[sections.size - 1]
+  model = Model.of(register)
+  var expected: List<Row> = [
+    ["What the old 3-step calculation missed, in stake and in outsiders' profit"],
+  ]
+  for company in 0..register.companies.size {
+    missed = model.missed(company)
+    if missed.is_empty() { continue }
+    causes = chosen_causes(missed, printed[expected.size + 1..], max_named)
+    expected.append(model.explanation(company, causes))
+  }
+
+  if expected.size == 1 {
+    expect printed == [["The old calculation missed nothing."]]
+  } else {
+    expect printed == expected
+  }
+}
+
+test "a stake too small for a float is still explained, and its change keeps its sign" {
+  var text = "A0"
+  for step in 1..=30 { text += "; A{step}: A{step - 1} 1" }
+  var register = sample(text)
+  for edit company in register.companies { company.classes[0].issued = 1_000_000_000_000_000_000 }
+  sections = sections_for(register)
+  expect sections[0][31][3..] == ["0.0000%", "0.0000%", "+0.0000%", "1/1{"0".repeat(540)}"]
+  chain = register.companies.map(company => company.name).join(" > ")
+  expect sections.last()?.last() == ["+0.0000%", "0.00", "chain {chain}"]
+}
+
+// P wholly owns X through two companies, and X wholly owns 20 more. Those hold equal parts of 150
+// others, which each hold 0.6% of T. X holds 0.5% of T too.
+fn thinly_spread() -> Register {
+  owned = List.filled_by(20, number => "M{number}")
+  joint = List.filled_by(150, number => "N{number}")
+  var text = "P; A: P 100; B: A 100; X: B 100"
+  for name in owned { text += "; {name}: X 100" }
+  for name in joint { text += "; {name}: {owned.join(" 5, ")} 5" }
+  var register = sample("{text}; T: {joint.join(" 6, ")} 6, X 5")
+  register.companies[register.companies.size - 1].classes[0].issued = 1000
   register
 }
 
-// The report's sections, lines and cells, after its first line.
-fn in_thousands(register: Register) -> List<List<Row>> {
-  model.cut_up(report_on(register, "--thousands"))[1..]
-}
+const warning = "other chains and loops, perhaps larger (--causes names more)"
 
-test "portions add up to their profit, and moving one makes no difference from the old" {
-  expect in_thousands(with_profits("P; A: P 50", [0, 3000]))[2][2..]
-    == [["A", "3", "2", "1", "1", "0"], ["Total", "3", "2", "1", "1", "0"]]
-}
-
-test "the first line warns that a row such as this one may not add up" {
-  var register = with_profits("P; A: P 5000, A 1", [0, 3000])
-  register.companies[1].classes[0].issued = 10_000
-  sections = model.cut_up(report_on(register, "--thousands"))
-  expect sections[0] == [["Amounts are in thousands, and may not add up because of rounding."]]
-  expect sections[2][3] == ["A", "3", "2", "1", "2", "0"]
-}
-
-test "a total is rounded from its cents, and its own portions add up" {
-  expect in_thousands(with_profits("P; A: P 60", [800, 1000]))[1][2..] == [
-    ["P", "1", "1", "0", "0", "0"],
-    ["A", "1", "1", "0", "0", "0"],
-    ["Total", "2", "1", "1", "1", "0"],
-  ]
-  expect in_thousands(with_profits("P; A: P 100", [400, 400]))[1][2..] == [
-    ["P", "0", "0", "0", "0", "0"],
-    ["A", "0", "0", "0", "0", "0"],
-    ["Total", "1", "1", "0", "0", "0"],
-  ]
-}
-
-test "the largest losses and their total are shown in thousands" {
-  least = Money.units(Int.min_value())
-  expect in_thousands(with_profits("P; A: P 100", [least, least]))[1][4]
-    == ["Total", "-184,467,440,737,096", "-184,467,440,737,096", "0", "0", "0"]
-}
-
-test "a company's causes add up to its change, though each is under half a thousand" {
-  sections =
-    in_thousands(with_profits("P; A: P 60, B 21, C 19; B: A 100; C: A 100", [0, -2000, 0, 0]))
-  expect sections[1][3] == ["A", "-2", "-2", "0", "-1", "+1"]
-  expect sections[2][1..4]
-    == [["A"], ["+21.0000%", "+1", "loop A > B > A"], ["+19.0000%", "0", "loop A > C > A"]]
-}
-
-test "a company's two rows for the year add up to its profit, and a total of one row repeats it" {
-  // Ferries makes 453.70 while it's controlled, and 1,346.30 before that.
-  sections =
-    model.cut_up(report_on_file(example("takeover.json").replace("365000", "1800"), "--thousands"))
-  expect sections[2][3] == ["Ferries", "92", "1", "1", "0", "0", "0"]
-  expect sections[3][2] == ["Ferries", "273", "1", "0", "1", "1", "0"]
-
-  // Here it makes 151.23 and 448.77.
-  smaller =
-    model.cut_up(report_on_file(example("takeover.json").replace("365000", "600"), "--thousands"))
-  expect smaller[2][3] == ["Ferries", "92", "0", "0", "0", "0", "0"]
-  expect smaller[3][2..]
-    == [["Ferries", "273", "1", "0", "1", "1", "0"], ["Total", "1", "0", "1", "1", "0"]]
-}
-
-// With `has_round_profits`, each profit is a few times 250, so that ties are common.
-fn check_against_model(take register: Register, extra_causes: Few, has_round_profits: Bool) {
-  if has_round_profits {
-    for edit company in register.companies {
-      company.profit = Money.units(company.profit.units % 50 * 25_000)
-    }
-  }
-
-  source = json.encode(register)
-  in_cents = run(source, "--causes {1 + extra_causes}")
-  options = "--causes {1 + extra_causes} --thousands"
-  if in_cents.exit_code == 0 {
-    expected = thousands_model.sections_for(in_cents.output)
-    expect model.cut_up(report_on_file(source, options)) == expected
-  } else {
-    refused = Outcome { exit_code: 1, messages: in_cents.messages }
-    expect in_cents == refused and run(source, options) == refused
-  }
-}
-
-test "a group's report in thousands matches a slow model's, or its refusal is the same" (
-  sketch: Sketch,
-  extra_causes: Few,
-  has_round_profits: Bool,
-) {
-  check_against_model(sketch.register(), extra_causes, has_round_profits)
-}
-
-test "a year's report in thousands matches a slow model's, or its refusal is the same" (
-  sketch: YearSketch,
-  extra_causes: Few,
-  has_round_profits: Bool,
-) {
-  check_against_model(sketch.register(), extra_causes, has_round_profits)
-}
-
-// B and C earn nothing, and nor does P, so both tables have rows of zeros.
-test "a year in which only one company earns anything matches the slow model's" (
-  first_half: i8,
-  second_half: i8,
-  held: Few,
-) {
-  step: Money = 50
-  profit = step * (Int(first_half) + second_half)
-  var register = with_profits("P; A: P {15 * held}; B: P 60; C", [0, profit, 0, 0])
-  register.year = Year { first: "2026-01-01", last: "2026-12-31" }
-  register.companies[1].profit_to = Map.of_pairs([("2026-06-30", step * first_half)])
-  register.deals = [Deal { date: "2026-07-01", company: "A", bought: Map.of_pairs([("P", 55)]) }]
-  check_against_model(register, 0, has_round_profits: false)
+test "a large route that's hidden among thousands of small ones is named or warned of" {
+  (max_named, largest_named, last_line) =
+    each((1, "+0.0300%", warning), (10, "+0.5000%", "other chains and loops (--causes names more)"))
+  sections = sections_for(thinly_spread(), max_named)
+  lines = sections[sections.size - 1].last_items(max_named + 2)
+  expect lines[0] == ["T"] and lines[1][0] == largest_named and lines[max_named + 1][2] == last_line
 }
