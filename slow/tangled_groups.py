@@ -15,12 +15,15 @@ sys.dont_write_bytecode = True
 sys.path.insert(0, str(project / "test"))
 os.environ.setdefault("PROGRAM", str(project / "tmp" / "main"))
 
-from large_group import check, rng
+from groups import check_group, group, rng
 
 with tempfile.TemporaryDirectory() as folder, contextlib.chdir(folder):
-    # Each company has a holder that's listed above it, and another anywhere in the group.
-    check(1000, lambda n: [rng.randrange(n), rng.randrange(1000)], seconds=60)
-
-    # Fewer companies with more holders, and one loop that runs through the whole group.
-    check(450, lambda n: [rng.randrange(n), rng.randrange(450), rng.randrange(450)], seconds=60)
-    check(3000, lambda n: [0, n % 2999 + 1], seconds=60)
+    for companies in [
+        # Each company has a holder that's listed above it, and another anywhere in the group.
+        group(1000, lambda n: [rng.randrange(n), rng.randrange(1000)]),
+        # Fewer companies with more holders.
+        group(450, lambda n: [rng.randrange(n), rng.randrange(450), rng.randrange(450)]),
+        # One loop that runs through the whole group.
+        group(3000, lambda n: [0, n % 2999 + 1]),
+    ]:
+        check_group(companies, seconds=60)

@@ -2,74 +2,110 @@
 """Runs the built program on 500 companies with deals on 100 dates, and checks every period."""
 
 import sys
-from collections import Counter
+from copy import deepcopy
 from datetime import date, timedelta
 from fractions import Fraction
+from itertools import pairwise
 
 sys.dont_write_bytecode = True
 
-from large_group import amounts, check_report, check_thousands, group, rng, rows, run, run_in_thousands
+from groups import rng, scattered_group
+from program import report_in_thousands, report_on
+from reports import amounts, check_report, check_thousands, rows
 
-first = date(2026, 1, 1)
-companies = group(500, lambda n: [rng.randrange(n)] + ([rng.randrange(500)] if n % 5 == 0 else []))
-starts = [0] + sorted(rng.sample(range(1, 365), 100))
+DAYS = 365
 
 
-def deal(day, company):
+def date_of(day):
+    """Days are counted from the year's first, which is 0."""
+    return str(date(2026, 1, 1) + timedelta(day))
+
+
+def draw_deal(day, company):
     """A small sale and a small issue, which are always possible."""
     holder = rng.choice(list(company["classes"][0]["holders"]))
     return {
-        "date": str(first + timedelta(day)),
+        "date": date_of(day),
         "company": company["name"],
         "bought": {holder: -rng.randrange(10**4)},
         "new_shares": rng.randrange(10**4),
     }
 
 
-deals = {day: [deal(day, each) for each in rng.sample(companies[1:], 50)] for day in starts[1:]}
-register = {
-    "parent": "C0",
-    "year": {"first": "2026-01-01", "last": "2026-12-31"},
-    "companies": companies,
-    "deals": [each for day in reversed(deals) for each in deals[day]],
-}
-report = run(register, seconds=60)
-year, *periods = report.split("\nPeriod ")
-assert len(periods) == len(starts)
+def apply_deal(deal, share_class):
+    share_class["issued"] += deal["new_shares"]
+    for holder, shares in deal["bought"].items():
+        share_class["holders"][holder] += shares
 
-rounded_year, *rounded_periods = run_in_thousands(register, seconds=60).split("\nPeriod ")
-for rounded, period in zip(rounded_periods, periods, strict=True):
-    check_thousands(rounded.split("\n\n", 1)[1], period.split("\n\n", 1)[1])
 
-thousands = Counter()
-for table in rounded_year.split("\n\n")[1:]:
-    for name, cells in rows(table).items():
-        thousands[name] += sum(amounts(cells)[1:3])
+def profit_between(start, end, company):
+    daily = Fraction(company["profit"], DAYS)
+    return round(daily * end, 2) - round(daily * start, 2)
 
-for each in companies:
-    assert thousands[each["name"]] == round(Fraction(each["profit"], 1000)), each["name"]
 
-classes = {each["name"]: each["classes"][0] for each in companies}
-for start, end, period in zip(starts, starts[1:] + [365], periods):
-    for each in deals.get(start, []):
-        classes[each["company"]]["issued"] += each["new_shares"]
-        for holder, shares in each["bought"].items():
-            classes[each["company"]]["holders"][holder] += shares
+def cut_up(report):
+    """The year's own tables, and each period's heading and report."""
+    year, *periods = report.split("\nPeriod ")
+    tables = [rows(table) for table in year.split("\n\n")[1:]]
+    return tables, [period.split("\n\n", 1) for period in periods]
 
-    def profit(company):
-        daily = Fraction(company["profit"], 365)
-        return round(daily * end, 2) - round(daily * start, 2)
 
-    heading, body = period.split("\n\n", 1)
-    assert heading.startswith(f"{first + timedelta(start)} to {first + timedelta(end - 1)} (")
-    check_report(body, [each | {"profit": profit(each)} for each in companies])
+def rows_of(company, tables):
+    return [table[company["name"]] for table in tables if company["name"] in table]
 
-days, portions = Counter(), Counter()
-for table in year.split("\n\n")[1:]:
-    for name, cells in rows(table).items():
-        if name != "Total":
-            days[name] += int(cells[0])
-            portions[name] += sum(Fraction(cell.replace(",", "")) for cell in cells[2:4])
 
-for each in companies:
-    assert days[each["name"]] == 365 and portions[each["name"]] == each["profit"], each["name"]
+def check_periods_follow_the_deals(periods, opening, deals_by_day):
+    companies = deepcopy(opening)
+    classes = {each["name"]: each["classes"][0] for each in companies}
+    spans = pairwise([0, *deals_by_day, DAYS])
+    for (start, end), (heading, report) in zip(spans, periods, strict=True):
+        for deal in deals_by_day.get(start, []):
+            apply_deal(deal, classes[deal["company"]])
+
+        assert heading.startswith(f"{date_of(start)} to {date_of(end - 1)} (")
+        booked = [each | {"profit": profit_between(start, end, each)} for each in companies]
+        check_report(report, booked)
+
+
+def check_year_has_every_day_and_cent(tables, companies):
+    for company in companies:
+        own_rows = rows_of(company, tables)
+        days = sum(int(cells[0]) for cells in own_rows)
+        portions = sum(Fraction(cell.replace(",", "")) for cells in own_rows for cell in cells[2:4])
+        assert days == DAYS and portions == company["profit"], company["name"]
+
+
+def check_periods_in_thousands(periods, in_cents):
+    for (_, report), (_, exact_report) in zip(periods, in_cents, strict=True):
+        check_thousands(report, exact_report)
+
+
+def check_year_adds_up_in_thousands(tables, companies):
+    for company in companies:
+        portions = sum(sum(amounts(cells)[1:3]) for cells in rows_of(company, tables))
+        assert portions == round(Fraction(company["profit"], 1000)), company["name"]
+
+
+def main():
+    companies = scattered_group(500)
+    deals_by_day = {
+        day: [draw_deal(day, each) for each in rng.sample(companies[1:], 50)]
+        for day in sorted(rng.sample(range(1, DAYS), 100))
+    }
+    register = {
+        "parent": "C0",
+        "year": {"first": "2026-01-01", "last": "2026-12-31"},
+        "companies": companies,
+        "deals": [deal for day in reversed(deals_by_day) for deal in deals_by_day[day]],
+    }
+
+    tables, periods = cut_up(report_on(register, seconds=60))
+    check_periods_follow_the_deals(periods, companies, deals_by_day)
+    check_year_has_every_day_and_cent(tables, companies)
+
+    rounded_tables, rounded_periods = cut_up(report_in_thousands(register, seconds=60))
+    check_periods_in_thousands(rounded_periods, periods)
+    check_year_adds_up_in_thousands(rounded_tables, companies)
+
+
+main()

@@ -1,11 +1,12 @@
 #!/usr/bin/env python3
 """Checks that a mistake on the last of 100 dates is refused quickly, in a group of 500 companies."""
 
-import json
-import os
-import subprocess
+import sys
 from datetime import date, timedelta
-from pathlib import Path
+
+sys.dont_write_bytecode = True
+
+from program import run
 
 # Each refusal takes a few seconds at most. Working out the earlier periods takes minutes.
 SECONDS = 20
@@ -23,11 +24,9 @@ def check(companies, deals, reason):
         "companies": [company("P", 1000, {}), *companies],
         "deals": [{"date": day} | deal for day, deal in zip(DATES, deals, strict=True)],
     }
-    Path("group.json").write_text(json.dumps(register))
-    command = [os.environ["PROGRAM"], "group.json"]
-    run = subprocess.run(command, capture_output=True, text=True, timeout=SECONDS)
+    outcome = run(register, SECONDS)
     message = f"crosshold: in the period from 2026-10-28: {reason}\n"
-    assert (run.returncode, run.stdout, run.stderr) == (1, "", message), run.stderr
+    assert (outcome.returncode, outcome.stdout, outcome.stderr) == (1, "", message), outcome.stderr
 
 
 # The subsidiaries jointly own a hub, which holds a tenth of each.
