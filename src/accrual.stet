@@ -1,7 +1,8 @@
 // Spreads a company's profit over the days of the year.
 import big { Integer }
 import ./dates { Day, Span }
-import ./register { Company, Mistake, Money }
+import ./mistakes { Mistake }
+import ./register { Company, Money }
 
 // The profit from the year's start through `day`.
 data Known { day: Int, profit: Money }

@@ -1,6 +1,7 @@
 // Runs of whole days, such as a year and its periods.
 import time { Date }
-import ./register { Mistake, Year }
+import ./mistakes { Mistake }
+import ./register { Year }
 
 pub type Day = time.DayNumber
 

@@ -1,6 +1,7 @@
 // Works out the share classes on any day, from the opening holdings and the deals up to that day.
 import ./dates { Day, Span }
-import ./register { Count, Deal, Mistake, Register, ShareClass }
+import ./mistakes { Mistake }
+import ./register { Count, Deal, Register, ShareClass }
 
 pub data DatedDeal { day: Day, terms: Deal }
 

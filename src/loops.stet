@@ -2,13 +2,9 @@
 // `profits` has those rights for each company, in the order of the register.
 import graph { Graph }
 import ./legacy { Holding, Percentages }
+import ./mistakes { Mistake }
 import ./percentages
 import ./register { Register }
-
-// Companies whose profit rights are all held by one another.
-pub data ClosedLoop { companies: List<Text> }
-
-pub fn ClosedLoop.message(self) -> Text { "a loop has no outside owner: {@companies.join(", ")}" }
 
 // A set of companies is given as a flag for each company.
 pub spec fn held_by(members: [Bool], holdings: [Holding]) -> Int {
@@ -119,7 +115,7 @@ pub fn check(profits: [Percentages], register: Register) {
 
   closed = largest_closed_set(profits)
   if closed.has(true) {
-    fail ClosedLoop { companies: name_top_loop(closed, profits, register) }
+    fail Mistake.closed_loop(name_top_loop(closed, profits, register))
   }
 }
 

@@ -5,11 +5,12 @@ import json
 import system
 import ./amounts { Unit }
 import ./comparison
-import ./loops { ClosedLoop }
+import ./mistakes { Mistake }
 import ./ownership
 import ./periods
 import ./places
-import ./register { Mistake, Register }
+import ./refusal
+import ./register { Register }
 import ./report
 
 type Positive = Int where it >= 1
@@ -70,8 +71,7 @@ fn main() -> u8 {
     return complain(refused, match e {
       json.Error(malformed) => places.explain(source, malformed)
       Mistake(:not_a_date(written)) => places.explain_date(source, written)
-      Mistake(mistake) => mistake.message()
-      ClosedLoop(closed) => closed.message()
+      Mistake(mistake) => refusal.message(mistake)
     })
   }
 

@@ -3,8 +3,8 @@
 // holder.
 import ./fraction { Fraction }
 import ./group { Group }
-import ./loops { held_by, is_closed_set }
 import ./legacy { Holding, Percentages }
+import ./loops { held_by, is_closed_set }
 
 part proofs/ownership
 

@@ -3,9 +3,10 @@ import ./accrual { Accrual }
 import ./comparison { Comparison, Totals }
 import ./dates { Day, Span }
 import ./deals { Changes, DatedDeal }
-import ./loops { ClosedLoop }
+import ./loops
+import ./mistakes { Mistake }
 import ./ownership
-import ./register { Company, Mistake, Money, Register, Year }
+import ./register { Company, Money, Register, Year }
 
 pub data Period { span: Span, comparison: Comparison }
 pub data Periods { year: Span, in_order: List<Period> }
@@ -134,8 +135,8 @@ fn book_period(
 // No period has the opening holdings if there's a deal on the first day, so they're checked too.
 // `Register.read` has found all of their mistakes but a closed loop.
 fn check_opening(opening: Register, year: Year) {
-  loops.check_classes(opening, :first_listed) catch closed {
-    fail Mistake.at_opening(year.first, closed.message())
+  loops.check_classes(opening, :first_listed) catch mistake {
+    fail Mistake.at_opening(year.first, mistake)
   }
 }
 
@@ -148,11 +149,8 @@ fn check_periods(spans: [Span], opening: Register, dated: [DatedDeal], accruals:
     {
       register = book_period(span, opening, dated, edit trial_accruals)
       loops.check_classes(register, :first_entitled)
-    } catch e {
-      fail Mistake.in_period(dates.write(span.first), match e {
-        Mistake(mistake) => mistake.message()
-        ClosedLoop(closed) => closed.message()
-      })
+    } catch mistake {
+      fail Mistake.in_period(dates.write(span.first), mistake)
     }
   }
 }

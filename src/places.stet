@@ -1,7 +1,9 @@
 // Says where in the register's file a mistake is. The file may not be JSON at all, so this follows
 // just its quotes, brackets and commas.
 import json
-import ./register { Mistake, Name }
+import ./mistakes { Mistake }
+import ./refusal
+import ./register { Name }
 
 const blank = ascii_set(" \t\r\n")
 
@@ -163,5 +165,5 @@ fn find_date(register: Part, written: Str) -> Int? {
 // The refusal for a date in `source` that can't be read.
 pub fn explain_date(source: [u8], written: Str) -> Text {
   offset = find_date(Part.whole(source), written) else panic("a refused date is in the file")
-  describe(source, offset, "", Mistake.not_a_date(written).message())
+  describe(source, offset, "", refusal.message(Mistake.not_a_date(written)))
 }

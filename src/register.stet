@@ -1,6 +1,8 @@
-// The share register as the accountant wrote it, and the mistakes that show without any solving.
+// The share register as the accountant wrote it, and the checks of its names and counts of shares.
+// Dates, deals and loops are checked by their own modules.
 import json { Json }
 import unicode
+import ./mistakes { Mistake }
 
 pub type Money = Decimal(2)
 pub type Count = Int where it >= 0
@@ -53,59 +55,6 @@ pub data Register {
 
 pub Register is Json { null_is_none = false }
 
-pub type Mistake =
-  | listed_twice(company: Text)
-  | unknown_parent(name: Text)
-  | unknown_holder(company: Text, holder: Text)
-  | class_listed_twice(company: Text, class: Text)
-  | overheld(company: Text, class: Text)
-  | no_profit_rights(company: Text)
-  | too_many_rights(company: Text)
-  | needs_year(field: Text)
-  | not_a_date(written: Text)
-  | backward_year(first: Text, last: Text)
-  | misdated_interim(company: Text, date: Text)
-  | too_much_profit(company: Text)
-  | deal_outside_year(date: Text)
-  | unknown_in_deal(date: Text, name: Text)
-  | unknown_class_in_deal(date: Text, company: Text, class: Text)
-  | held_below_zero(company: Text, class: Text, holder: Text)
-  | issued_below_zero(company: Text, class: Text)
-  | too_many_shares(company: Text, class: Text)
-  | at_opening(first: Text, reason: Text)
-  | in_period(first: Text, reason: Text)
-
-pub fn Mistake.message(self) -> Text {
-  match self {
-    :listed_twice(company) => "{company} is listed twice"
-    :unknown_parent(name) => "the parent, {name}, isn't a listed company"
-    :unknown_holder(company, holder) =>
-      "{company}: the holder {holder} isn't a listed company (leave outside shareholders out)"
-    :class_listed_twice(company, class) => "{company}: two classes are named {class}"
-    :overheld(company, class) => "{company}: holdings of its {class} shares are above 100%"
-    :no_profit_rights(company) => "{company}: none of its shares has a right to profit"
-    :too_many_rights(company) =>
-      "{company}: its votes or its profit weights add up to more than {Int.max_value()}"
-    :needs_year(field) => "`{field}` needs a `year`"
-    :not_a_date(written) => "\"{written}\" isn't a real date in the form YYYY-MM-DD"
-    :backward_year(first, last) => "the year ends on {last}, before it begins on {first}"
-    :misdated_interim(company, date) =>
-      "{company}: its interim result for {date} has to be in the year, and before its last day"
-    :too_much_profit(company) => "{company}: its profit in cents doesn't fit in 64 bits"
-    :deal_outside_year(date) => "the deal on {date} is outside the year"
-    :unknown_in_deal(date, name) => "the deal on {date} names {name}, which isn't a listed company"
-    :unknown_class_in_deal(date, company, class) =>
-      "the deal on {date} names {class} shares, which {company} doesn't have"
-    :held_below_zero(company, class, holder) =>
-      "{company}: {holder}'s holding of its {class} shares is below zero"
-    :issued_below_zero(company, class) => "{company}: its issued {class} shares are below zero"
-    :too_many_shares(company, class) =>
-      "{company}: it has issued more than {Int.max_value()} {class} shares"
-    :at_opening(first, reason) => "at the opening on {first}: {reason}"
-    :in_period(first, reason) => "in the period from {first}: {reason}"
-  }
-}
-
 spec fn Company.all_votes(self) -> Int {
   @classes.sum(class => class.issued * class.votes_per_share)
 }
@@ -133,7 +82,7 @@ spec fn Register.lacks_year(self) -> Bool {
     and (@deals is not none or any company in @companies { company.profit_to is not none })
 }
 
-// Whether the register has none of the mistakes above that show before its dates are read.
+// Whether the register is sound, apart from its dates, its deals and its loops.
 spec fn Register.is_valid(self) -> Bool {
   @lists(@parent) and not @lacks_year() and every later, company in @companies {
     company.is_valid()
@@ -248,7 +197,7 @@ pub fn Register.read(source: [u8]) -> Register {
   register = json.decode_strict<Register>(source)
   register.check() catch mistake {
     year = register.year else fail mistake
-    fail Mistake.at_opening(year.first, mistake.message())
+    fail Mistake.at_opening(year.first, mistake)
   }
 
   register
