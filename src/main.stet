@@ -1,14 +1,11 @@
 // crosshold [--causes N] [--thousands] REGISTER
 import cli
 import io
-import json
 import system
 import ./amounts { Unit }
 import ./comparison
-import ./mistakes { Mistake }
 import ./ownership
 import ./periods
-import ./places
 import ./refusal
 import ./register { Register }
 import ./report
@@ -67,12 +64,8 @@ fn main() -> u8 {
   options = cli.read<Options>("crosshold") catch e { return cli.report(e) }
   source = io.read(options.register.path()) catch e { return complain(unreadable, "{e}") }
   unit: Unit = if options.thousands { :thousands } else { :cents }
-  text = write_report(Register.read(source), options.causes, unit) catch e {
-    return complain(refused, match e {
-      json.Error(malformed) => places.explain(source, malformed)
-      Mistake(:not_a_date(written)) => places.explain_date(source, written)
-      Mistake(mistake) => refusal.message(mistake)
-    })
+  text = write_report(Register.read(source), options.causes, unit) catch mistake {
+    return complain(refused, refusal.message(mistake, source))
   }
 
   io.with_stdout(print => print(text)) catch e {

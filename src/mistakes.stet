@@ -1,6 +1,10 @@
 // Every reason to refuse a register. refusal.stet puts them into words.
+import json
 
 pub type Mistake =
+  // What can't be read
+  | malformed(json.Error)
+  | not_a_date(written: Text)
   // Companies and their holdings
   | listed_twice(company: Text)
   | unknown_parent(name: Text)
@@ -12,7 +16,6 @@ pub type Mistake =
   | closed_loop(companies: List<Text>)
   // The year and its profits
   | needs_year(field: Text)
-  | not_a_date(written: Text)
   | backward_year(first: Text, last: Text)
   | misdated_interim(company: Text, date: Text)
   | too_much_profit(company: Text)

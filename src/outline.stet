@@ -1,6 +1,5 @@
 // Finds the fields and items in JSON text. A refused file may not be JSON at all, so this follows
 // just its quotes, brackets and commas.
-
 import json
 
 const blank = ascii_set(" \t\r\n")

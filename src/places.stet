@@ -1,19 +1,22 @@
-// Says where in the register's file a mistake is.
+// Finds which line, company, deal and holder a mistake in the register's file belongs to.
 import json
-import ./mistakes { Mistake }
 import ./outline { Entry }
-import ./refusal
 import ./register { Name }
 
 // A holding is as deep as a register goes: companies, a company, classes, a class, holders, itself.
 const holding_depth = 6
 
+pub type Owner = company(name: Text) | deal(date: Text)
+
+// `holder` is as it's written, and may not be a valid name.
+pub data Place { line: Int, owner: Owner?, holder: Text? }
+
 // The company or the deal that these entries lead to, if its name or its date can be read.
-fn owner_of(around: [Entry]) -> Text? {
+fn owner_of(around: [Entry]) -> Owner? {
   [list, entry, ..] = around else return none
   match try list.name() {
-    "companies" => try Name.of(try entry.field("name")?.text())
-    "deals" => "the deal on {try Name.of(try entry.field("date")?.text())}"
+    "companies" => :company(try Name.of(try entry.field("name")?.text()))
+    "deals" => :deal(try Name.of(try entry.field("date")?.text()))
     else => none
   }
 }
@@ -24,44 +27,22 @@ fn holder_of(around: [Entry]) -> Text? {
     return none
   }
 
-  holder = try around.last()?.name()
-  if Name.of(holder) is none { json.quote(holder) } else { holder }
+  around.last()?.name()
 }
 
-// `path` is like companies[2].classes[0].issued, or is empty. It's shown only as far as no name can
-// stand for it.
-fn describe(source: [u8], offset: Int, path: Str, reason: Str) -> Text {
+pub fn Place.at(source: [u8], offset: Int) -> Place {
   around = outline.entries_around(source, offset, holding_depth)
-  var place = "line {outline.line_at(source, offset)}: ", field = path
-  if owner_of(around) is some(owner) {
-    place += "{owner}: "
-    field = path.cut('.').1 else ""
+  Place {
+    line: outline.line_at(source, offset),
+    owner: owner_of(around),
+    holder: holder_of(around),
   }
-
-  if holder_of(around) is some(holder) {
-    place += "the holder {holder}: "
-  } else if not field.is_empty() {
-    place += "\"{field}\": "
-  }
-
-  place + reason
 }
 
-// The refusal for an error from reading `source`.
-pub fn explain(source: [u8], malformed: json.Error) -> Text {
-  var offset: Int = malformed.offset else source.find_invalid_utf8() else return "{malformed}"
-
-  // The reasons for a syntax error and for an unknown field have the line in them already.
-  var reason = malformed.reason.unquoted().replace("line {outline.line_at(source, offset)}, ", "")
-  is_unknown = reason.starts_with("line ")
-  if is_unknown and reason.cut_text(": ").1 is some(rest) { reason = rest }
-
-  // The error's offset is that of a field's value, which may be on a later line than its name.
-  if is_unknown or malformed.cause == :duplicate_name or reason.starts_with("its name ") {
-    offset = outline.entries_around(source, offset, holding_depth).last()?.start else offset
-  }
-
-  describe(source, offset, malformed.path, reason)
+// The place of the name of the field at `offset`, which may be on an earlier line than its value.
+pub fn Place.of_name(source: [u8], offset: Int) -> Place {
+  around = outline.entries_around(source, offset, holding_depth)
+  Place.at(source, around.last()?.start else offset)
 }
 
 // Looks in the order in which dates are read: the year's, the deals' and then the interim results'.
@@ -75,8 +56,7 @@ fn find_date(register: Entry, written: Str) -> Int? {
   interims.first_where(interim => interim.name() == written)?.start
 }
 
-// The refusal for a date in `source` that can't be read.
-pub fn explain_date(source: [u8], written: Str) -> Text {
+pub fn Place.of_date(source: [u8], written: Str) -> Place {
   offset = find_date(Entry.whole(source), written) else panic("a refused date is in the file")
-  describe(source, offset, "", refusal.message(Mistake.not_a_date(written)))
+  Place.at(source, offset)
 }

@@ -194,7 +194,7 @@ pub fn Register.read(source: [u8]) -> Register {
     if decoded.is_valid() { succeeds and identical(result, decoded) } else { fails }
   }
 
-  register = json.decode_strict<Register>(source)
+  register = json.decode_strict<Register>(source) catch e { fail Mistake.malformed(e) }
   register.check() catch mistake {
     year = register.year else fail mistake
     fail Mistake.at_opening(year.first, mistake)

@@ -71,7 +71,7 @@ test "a malformed class is refused" {
     `{"issued": 9, "name": " "}`,
     `{"issued": 9, "name": "a\nb"}`,
   )
-  expect read_classes(classes) fails json.Error { .. }
+  expect read_classes(classes) fails Mistake.malformed(_)
 }
 
 test "a class that's entered twice is refused, though its name is typed another way" {
