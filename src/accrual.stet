@@ -24,7 +24,7 @@ pub fn Accrual.of(company: Company, year: Span) -> Accrual {
 
   var interims = List<Known>()
   for written, profit in company.profit_to else Map() {
-    day = dates.read(written)
+    day = dates.read(written, :interim)
     if not (year.first <= day < year.last) { fail Mistake.misdated_interim(company.name, written) }
     interims.push(Known { day, profit })
   }

@@ -30,7 +30,7 @@ test "profit accrues evenly between interim results, in whatever order they're g
 test "an interim result is inside the year, and before its last day" {
   expect january(3, 1, [(3, 1)]) fails Mistake.misdated_interim("A", "2026-01-03")
   expect january(3, 1, [(4, 1)]) fails Mistake.misdated_interim("A", "2026-01-04")
-  expect january(3, 1, [(32, 1)]) fails Mistake.not_a_date("2026-01-32")
+  expect january(3, 1, [(32, 1)]) fails Mistake.not_a_date("2026-01-32", :interim)
 }
 
 test "the widest swing is spread exactly, unless one period has to hold it all" {

@@ -1,6 +1,6 @@
 // Runs of whole days, such as a year and its periods.
 import time { Date }
-import ./mistakes { Mistake }
+import ./mistakes { DateField, Mistake }
 import ./register { Year }
 
 pub type Day = time.DayNumber
@@ -9,10 +9,11 @@ pub spec fn is_written_as(day: Int, written: Str) -> Bool {
   Date.parse(written) is some(date) and date.day_number() == day
 }
 
-pub fn read(written: Str) -> Day {
+// `field` lets a refusal find the date's line.
+pub fn read(written: Str, field: DateField) -> Day {
   claim if succeeds { is_written_as(result, written) }
 
-  date = Date.parse(written) else fail Mistake.not_a_date(written)
+  date = Date.parse(written) else fail Mistake.not_a_date(written, field)
   date.day_number()
 }
 
@@ -26,8 +27,8 @@ pub fn Span.of(year: Year) -> Span {
     is_written_as(result.first, year.first) and is_written_as(result.last, year.last)
   }
 
-  first = read(year.first)
-  last = read(year.last)
+  first = read(year.first, :year)
+  last = read(year.last, :year)
   if last < first { fail Mistake.backward_year(year.first, year.last) }
   Span { first, last }
 }

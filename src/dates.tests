@@ -10,7 +10,7 @@ expect year("2026-01-02", "2026-01-01") fails Mistake.backward_year("2026-01-02"
 
 test "a date has to be a real YYYY-MM-DD" {
   written = each("2026-02-29", "2100-02-29", "2026-13-01", "2026-1-01", "2026-01-01 ", "20260101")
-  expect read(written) fails Mistake.not_a_date(written)
+  expect read(written, :deal) fails Mistake.not_a_date(written, :deal)
 }
 
 test "the first day starts one period, and so does each other day that's given" {

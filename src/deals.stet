@@ -21,7 +21,7 @@ pub fn read(register: Register, year: Span) -> List<DatedDeal> {
 
   var deals = List<DatedDeal>()
   for deal in register.deals else [] {
-    day = dates.read(deal.date)
+    day = dates.read(deal.date, :deal)
     if not (year.first <= day <= year.last) { fail Mistake.deal_outside_year(deal.date) }
     known = classes.get(deal.company) else fail Mistake.unknown_in_deal(deal.date, deal.company)
     if not known.has(deal.class) {

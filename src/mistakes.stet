@@ -1,10 +1,13 @@
 // Every reason to refuse a register. refusal.stet puts them into words.
 import json
 
+// The part of a register that a date is written in.
+pub type DateField = year | deal | interim
+
 pub type Mistake =
   // What can't be read
   | malformed(json.Error)
-  | not_a_date(written: Text)
+  | not_a_date(written: Text, field: DateField)
   // Companies and their holdings
   | listed_twice(company: Text)
   | unknown_parent(name: Text)

@@ -1,5 +1,6 @@
 // Finds which line, company, deal and holder a mistake in the register's file belongs to.
 import json
+import ./mistakes { DateField }
 import ./outline { Entry }
 import ./register { Name }
 
@@ -45,18 +46,23 @@ pub fn Place.of_name(source: [u8], offset: Int) -> Place {
   Place.at(source, around.last()?.start else offset)
 }
 
-// Looks in the order in which dates are read: the year's, the deals' and then the interim results'.
-fn find_date(register: Entry, written: Str) -> Int? {
-  deal_dates = register.entries_of("deals").filter_map(deal => deal.field("date"))
-  for date in register.entries_of("year") + deal_dates {
-    if date.text() == written { return date.value }
+// The offset of the first date in such a field that's written this way.
+fn find_date(register: Entry, written: Str, field: DateField) -> Int? {
+  match field {
+    :year => register.entries_of("year").first_where(date => date.text() == written)?.value
+    :deal => {
+      dates = register.entries_of("deals").filter_map(deal => deal.field("date"))
+      dates.first_where(date => date.text() == written)?.value
+    }
+    :interim => {
+      interims = register.entries_of("companies").flat_map(each => each.entries_of("profit_to"))
+      interims.first_where(interim => interim.name() == written)?.start
+    }
   }
-
-  interims = register.entries_of("companies").flat_map(company => company.entries_of("profit_to"))
-  interims.first_where(interim => interim.name() == written)?.start
 }
 
-pub fn Place.of_date(source: [u8], written: Str) -> Place {
-  offset = find_date(Entry.whole(source), written) else panic("a refused date is in the file")
+pub fn Place.of_date(source: [u8], written: Str, field: DateField) -> Place {
+  offset =
+    find_date(Entry.whole(source), written, field) else panic("a refused date is in the file")
   Place.at(source, offset)
 }

@@ -44,8 +44,8 @@ fn malformed_message(failure: json.Error, source: [u8]) -> Text {
 pub fn message(mistake: Mistake, source: [u8]) -> Text {
   match mistake {
     :malformed(failure) => malformed_message(failure, source)
-    :not_a_date(written) => {
-      place = place_label(Place.of_date(source, written))
+    :not_a_date(written, field) => {
+      place = place_label(Place.of_date(source, written, field))
       "{place}: \"{written}\" isn't a real date in the form YYYY-MM-DD"
     }
     :listed_twice(company) => "{company} is listed twice"
