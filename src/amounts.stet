@@ -167,6 +167,27 @@ pub fn Unit.year_rows(self, first: Totals, second: Totals) -> (Amounts, Amounts)
   (@row_with_profit(first, profits[0]), @row_with_profit(second, profits[1]))
 }
 
+// The total of a table's rows. `only_row` is the one that has any cents, if just one has.
+pub type RunningTotal {
+  cents: Totals = Totals {},
+  rows_with_cents: Int = 0,
+  only_row: Amounts? = none,
+}
+
+pub fn RunningTotal.new() -> RunningTotal { RunningTotal {} }
+
+// Adds a row, and the amounts that it was rounded to.
+pub fn RunningTotal.add(edit self, cents: Totals, shown: Amounts) {
+  if cents == Totals {} { return }
+  @cents = @cents.add(cents)
+  @rows_with_cents += 1
+  @only_row = if @rows_with_cents == 1 { shown } else { none }
+}
+
+// A total is rounded from its own cents. But if just one row has any, the total repeats that row,
+// even if it was rounded the other way.
+pub fn RunningTotal.shown(self, unit: Unit) -> Amounts { @only_row else unit.row(@cents) }
+
 // The amounts on a company's lines of causes, from their cents and those of its row.
 pub fn Unit.causes(self, lines: [i128], totals: Totals) -> List<i128> {
   claim result.size == lines.size and result.sum() == @row(totals).change

@@ -1,11 +1,11 @@
 // Writes a comparison, or a year's periods, as text.
 import big { Integer }
 import unicode
-import ./amounts { Amounts, Unit }
+import ./amounts { Amounts, RunningTotal, Unit }
 import ./causes { Route }
 import ./comparison { Comparison, Figures, Totals }
 import ./fraction { Fraction }
-import ./periods { Periods }
+import ./periods { Periods, YearRow }
 
 // Writes a count of hundredths, say, with two decimal places, and without its sign.
 fn unsigned_decimal(units: Integer, places: Size) -> Text {
@@ -64,66 +64,68 @@ fn treasury_note(comparison: Comparison) -> Text {
   "Shares in the parent held by {holders} change no stake: what reaches the parent stays there.\n"
 }
 
-// `labels` are the cells before the amounts. `totals` is in cents, and `shown` is rounded.
-data ProfitRow { labels: List<Text>, totals: Totals, shown: Amounts }
+// `labels` are the cells before the amounts.
+data ProfitRow { labels: List<Text>, shown: Amounts }
 
 fn ProfitRow.cells(self, unit: Unit) -> List<Text> {
   columns = [@shown.profit, @shown.parent, @shown.outside, @shown.old_outside]
   @labels + columns.map(units => amount(units, unit)) + [amount_change(@shown.change, unit)]
 }
 
-fn profit_section(title: Str, headings: List<Text>, companies: [ProfitRow], unit: Unit) -> Text {
-  if companies.is_empty() { return "" }
-  var rows: List<List<Text>> = [
+type ProfitTable { rows: List<ProfitRow> = [], total: RunningTotal = RunningTotal() }
+
+fn ProfitTable.add(edit self, take labels: List<Text>, cents: Totals, shown: Amounts) {
+  @rows.push(ProfitRow { labels, shown })
+  @total.add(cents, shown)
+}
+
+// A row with no days is left out.
+fn ProfitTable.add_year_row(edit self, company: Text, row: YearRow, shown: Amounts) {
+  if row.days != 0 { @add([company, row.days.with_commas()], row.totals, shown) }
+}
+
+// `headings` are those of the labels.
+fn ProfitTable.section(self, title: Str, headings: List<Text>, unit: Unit) -> Text {
+  if @rows.is_empty() { return "" }
+  var lines: List<List<Text>> = [
     headings + ["Profit", "Parent", "Outsiders", "Old outsiders", "Change"],
   ]
-  var totals = Totals {}
-  for company in companies {
-    rows.push(company.cells(unit))
-    totals = totals.add(company.totals)
-  }
-
-  // If just one row has any cents, the total repeats it, even if it was rounded the other way.
-  with_cents = companies.filter(company => company.totals != Totals {})
-  shown = if with_cents is [only] { only.shown } else { unit.row(totals) }
+  for row in @rows { lines.push(row.cells(unit)) }
   labels = List.filled_by(headings.size, at => if at == 0 { Text("Total") } else { "" })
-  rows.push(ProfitRow { labels, totals, shown }.cells(unit))
-  alignments = [unicode.Align.left] + List.filled(rows[0].size - 1, unicode.Align.right)
-  "\n{title}\n{unicode.format_table(rows, alignments)}"
+  lines.push(ProfitRow { labels, shown: @total.shown(unit) }.cells(unit))
+  alignments = [unicode.Align.left] + List.filled(lines[0].size - 1, unicode.Align.right)
+  "\n{title}\n{unicode.format_table(lines, alignments)}"
 }
 
-// `rows` gives the companies that are controlled, or those that aren't.
-fn profit_sections(headings: List<Text>, unit: Unit, rows: fn(Bool) -> List<ProfitRow>) -> Text {
-  controlled = "Profit of the parent and the companies that it controls"
-  others = "Profit of the companies that it doesn't control"
-  profit_section(controlled, headings, rows(true), unit)
-    + profit_section(others, headings, rows(false), unit)
-}
+type ProfitTables { controlled: ProfitTable = ProfitTable {}, others: ProfitTable = ProfitTable {} }
 
-fn profit_rows(comparison: Comparison, is_controlled: Bool, unit: Unit) -> List<ProfitRow> {
-  comparison.companies.filter_map(company => {
-    if company.is_controlled != is_controlled { return none }
-    totals = company.totals()
-    ProfitRow { labels: [company.name], totals, shown: unit.row(totals) }
-  })
-}
-
-fn year_rows(periods: Periods, is_controlled: Bool, unit: Unit) -> List<ProfitRow> {
-  var rows = List<ProfitRow>()
-  for at, company in periods.in_order[0].comparison.companies {
-    controlled = periods.row(at, true)
-    other = periods.row(at, false)
-    rounded = unit.year_rows(controlled.totals, other.totals)
-    (row, shown) = if is_controlled { (controlled, rounded.0) } else { (other, rounded.1) }
-    if row.days == 0 { continue }
-    rows.push(ProfitRow {
-      labels: [company.name, row.days.with_commas()],
-      totals: row.totals,
-      shown,
-    })
+fn ProfitTables.of_comparison(comparison: Comparison, unit: Unit) -> ProfitTables {
+  var tables = ProfitTables {}
+  for company in comparison.companies {
+    edit chosen = if company.is_controlled { tables.controlled } else { tables.others }
+    cents = company.totals()
+    chosen.add([company.name], cents, unit.row(cents))
   }
 
-  rows
+  tables
+}
+
+fn ProfitTables.of_year(periods: Periods, unit: Unit) -> ProfitTables {
+  var tables = ProfitTables {}
+  for at, company in periods.in_order[0].comparison.companies {
+    controlled = periods.row(at, is_controlled: true)
+    other = periods.row(at, is_controlled: false)
+    (controlled_shown, other_shown) = unit.year_rows(controlled.totals, other.totals)
+    tables.controlled.add_year_row(company.name, controlled, controlled_shown)
+    tables.others.add_year_row(company.name, other, other_shown)
+  }
+
+  tables
+}
+
+fn ProfitTables.sections(self, headings: List<Text>, unit: Unit) -> Text {
+  @controlled.section("Profit of the parent and the companies that it controls", headings, unit)
+    + @others.section("Profit of the companies that it doesn't control", headings, unit)
 }
 
 fn describe(comparison: Comparison, route: Route) -> Text {
@@ -162,11 +164,7 @@ fn causes_section(comparison: Comparison, unit: Unit) -> Text {
 
 fn sections(comparison: Comparison, unit: Unit) -> Text {
   stakes_section(comparison)
-    + profit_sections(
-      ["Company"],
-      unit,
-      is_controlled => profit_rows(comparison, is_controlled, unit),
-    )
+    + ProfitTables.of_comparison(comparison, unit).sections(["Company"], unit)
     + causes_section(comparison, unit)
 }
 
@@ -182,11 +180,7 @@ pub fn write(comparison: Comparison, unit: Unit) -> Text {
 
 pub fn write_year(periods: Periods, unit: Unit) -> Text {
   var text = "{preface(unit)}Year {periods.year}\n"
-  text += profit_sections(
-    ["Company", "Days"],
-    unit,
-    is_controlled => year_rows(periods, is_controlled, unit),
-  )
+  text += ProfitTables.of_year(periods, unit).sections(["Company", "Days"], unit)
   for period in periods.in_order {
     text += "\nPeriod {period.span}\n\n{sections(period.comparison, unit)}"
   }
