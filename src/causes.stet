@@ -11,9 +11,9 @@ import ./legacy { Holding }
 
 // In each list, a company holds shares in the next one.
 pub type Route =
-  | chain(List<Int>)                             // from the parent, in too many steps
-  | circuit(ring: List<Int>, onward: List<Int>)  // `ring` ends where it begins
-  | others(may_be_larger: Bool)                  // all that weren't named
+  | chain(List<Int>)                          // from the parent, in too many steps
+  | loop(ring: List<Int>, onward: List<Int>)  // `ring` ends where it begins
+  | others(may_be_larger: Bool)               // all that weren't named
 
 pub data Cause { route: Route, stake: Fraction }
 
@@ -38,7 +38,7 @@ fn Trail.route(self, parent: Int) -> Route? {
   companies = @downward()
   if @top() == parent { return :chain(companies) }
   ring_size = 2 + try companies[1..].find(@top())
-  :circuit(ring: companies[..ring_size], onward: companies[ring_size..])
+  :loop(ring: companies[..ring_size], onward: companies[ring_size..])
 }
 
 fn Trail.exact_stake(self, group: Group, stakes: [Fraction]) -> Fraction {
@@ -97,9 +97,15 @@ fn finish_one(
   }
 }
 
-// Switches are limited, since always changing to the trail that carries most could take exponential
-// time to finish one.
-pub data Limits { old_max_steps: Size, max_named: Int, max_switches: Int = 100 }
+pub data Limits {
+  // The longest chain that the older module counts. Only longer ones are causes.
+  old_max_steps: Size,
+  // How many causes to name for a company. The rest are given as one.
+  max_named: Int,
+  // How often the search for one cause may change to the trail that carries most. With no limit, it
+  // could take exponential time to finish one.
+  max_switches: Int = 100,
+}
 
 fn Route.was_counted(self, limits: Limits) -> Bool {
   self is :chain(companies) and companies.size - 1 <= limits.old_max_steps

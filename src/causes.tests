@@ -31,19 +31,18 @@ test "a chain is named only if it's too long for the older module" {
 
 test "a loop is named for its members and for the companies below it" {
   register = sample("P; A: P 50, B 50; B: A 100; C: A 10")
-  expect causes_in(register, 1) == [Cause { route: :circuit([1, 2, 1], []), stake: Fraction(1, 2) }]
-  expect causes_in(register, 3)
-    == [Cause { route: :circuit([1, 2, 1], [3]), stake: Fraction(1, 20) }]
+  expect causes_in(register, 1) == [Cause { route: :loop([1, 2, 1], []), stake: Fraction(1, 2) }]
+  expect causes_in(register, 3) == [Cause { route: :loop([1, 2, 1], [3]), stake: Fraction(1, 20) }]
 }
 
 test "a company's own shares are a loop" {
   expect causes_in(sample("P; A: P 60, A 10"), 1)
-    == [Cause { route: :circuit([1, 1], []), stake: Fraction(1, 15) }]
+    == [Cause { route: :loop([1, 1], []), stake: Fraction(1, 15) }]
 }
 
 test "a loop that carries none of the parent's stake isn't blamed" {
   register = sample("P: A 5; A: P 50, A 10, X 20; X: Y 50; Y: X 50")
-  expect causes_in(register, 1).map(cause => cause.route) == [:circuit([1, 1], [])]
+  expect causes_in(register, 1).map(cause => cause.route) == [:loop([1, 1], [])]
 }
 
 test "the largest cause is named, though ten larger holdings lead to smaller ones" {
@@ -99,7 +98,7 @@ test "the causes are real, distinct and add up to the difference" (
         expect companies[0] == group.parent and companies.size > 4
         companies
       }
-      :circuit(ring, onward) => {
+      :loop(ring, onward) => {
         expect ring.size > 1 and ring.first() == ring.last() and not ring.has(group.parent)
         ring + onward
       }

@@ -131,8 +131,8 @@ fn ProfitTables.sections(self, headings: List<Text>, unit: Unit) -> Text {
 fn describe(comparison: Comparison, route: Route) -> Text {
   match route {
     :chain(companies) => "chain {names(comparison, companies)}"
-    :circuit(ring, onward) if onward.is_empty() => "loop {names(comparison, ring)}"
-    :circuit(ring, onward) => "loop {names(comparison, ring)}, then {names(comparison, onward)}"
+    :loop(ring, onward) if onward.is_empty() => "loop {names(comparison, ring)}"
+    :loop(ring, onward) => "loop {names(comparison, ring)}, then {names(comparison, onward)}"
     :others(may_be_larger) if may_be_larger =>
       "other chains and loops, perhaps larger (--causes names more)"
     :others(_) => "other chains and loops (--causes names more)"
