@@ -167,12 +167,7 @@ pub fn find(
   claim add_up(result, old_stake, stakes[company])
 
   var causes = List<Cause>(), unexplained = stakes[company].sub(old_stake)
-  prove every common: Common {
-    if all_fit(causes, old_stake, stakes[company], common) {
-      unexplained.fits(common)
-        and unexplained.over(common) == left_over(causes, old_stake, stakes[company], common)
-    }
-  }
+  proof fraction.difference_fits(unexplained, stakes[company], old_stake)
 
   var waiting = Heap.of([Trail { bottom: company }], carries_more)
   while unexplained.sign() > 0 and causes.size < limits.max_named {
@@ -182,17 +177,9 @@ pub fn find(
     cause = finish_one(edit waiting, group, stakes, limits.max_switches)
     if cause.route.was_counted(limits) { continue }
     spec before = unexplained
-    spec carried = cause.stake
     unexplained = unexplained.sub(cause.stake)
+    proof fraction.difference_fits(unexplained, before, cause.stake)
     causes.push(cause)
-    prove every common: Common {
-      if all_fit(causes, old_stake, stakes[company], common) {
-        unexplained.fits(common)
-          and unexplained.over(common) == left_over(causes, old_stake, stakes[company], common)
-      }
-    } by {
-      fraction.difference_fits(unexplained, before, carried, common)
-    }
   }
 
   if unexplained.sign() < 0 { panic("the older module counts only its short chains") }

@@ -178,16 +178,19 @@ pub proof fn same_value(value: Fraction, top: Int, bottom: Int, scaled_top: Int,
   claim scale * top == scaled_top
 }
 
-pub proof fn difference_fits(difference: Fraction, a: Fraction, b: Fraction, common: Common) {
+pub proof fn difference_fits(difference: Fraction, a: Fraction, b: Fraction) {
   require difference.equals(a.top() * b.bottom() - b.top() * a.bottom(), a.bottom() * b.bottom())
-  require a.fits(common), b.fits(common)
-  claim difference.fits(common) and difference.over(common) == a.over(common) - b.over(common)
-
-  also_equals(
-    difference,
-    a.top() * b.bottom() - b.top() * a.bottom(),
-    a.bottom() * b.bottom(),
-    a.over(common) - b.over(common),
-    common.denominator,
-  )
+  claim every common: Common {
+    if a.fits(common) and b.fits(common) {
+      difference.fits(common) and difference.over(common) == a.over(common) - b.over(common)
+    }
+  } by {
+    also_equals(
+      difference,
+      a.top() * b.bottom() - b.top() * a.bottom(),
+      a.bottom() * b.bottom(),
+      a.over(common) - b.over(common),
+      common.denominator,
+    )
+  }
 }

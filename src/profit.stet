@@ -5,11 +5,6 @@ import ./register { Money }
 
 pub data Portions { parent: Money, outside: Money }
 
-// Whether `portion` is within half a cent of `top / bottom` of `profit`.
-spec fn is_nearest_cent(portion: Money, profit: Money, top: Int, bottom: Int) -> Bool {
-  -bottom <= 2 * (portion.units * bottom - top * profit.units) <= bottom
-}
-
 // Whether the parent has its stake's part of `profit` to the nearest cent, with a tie going to the
 // even one, and outsiders have the rest.
 pub spec fn Portions.is_split_of(self, profit: Money, stake: Fraction) -> Bool {
@@ -19,10 +14,7 @@ pub spec fn Portions.is_split_of(self, profit: Money, stake: Fraction) -> Bool {
 
 pub fn split(profit: Money, stake: Fraction) -> Portions {
   require stake.is_proportion()
-  claim result.parent + result.outside == profit
   claim result.is_split_of(profit, stake)
-  claim is_nearest_cent(result.parent, profit, stake.top(), stake.bottom())
-  claim is_nearest_cent(result.outside, profit, stake.bottom() - stake.top(), stake.bottom())
 
   // Nobody is given a loss out of a profit, or a profit out of a loss.
   claim if profit >= 0 { result.parent >= 0 and result.outside >= 0 }
