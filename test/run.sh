@@ -6,6 +6,12 @@ examples=$(dirname "$0")/../examples
 "$PROGRAM" "$examples/harbor.json" > out
 diff "$examples/harbor.txt" out
 
+# README.md's example is its first block of JSON and its first block of text.
+readme_block() { sed -n '/^```'"$1"'$/,$p' "$examples/../README.md" | sed '1d; /^```$/,$d'; }
+readme_block json | diff "$examples/one_loop.json" -
+"$PROGRAM" "$examples/one_loop.json" > out
+readme_block text | diff out -
+
 "$PROGRAM" --help > out
 grep -qxF '  --thousands  show amounts of money in whole thousands' out
 
