@@ -54,21 +54,26 @@ spec fn covers_closed_sets(remaining: [Bool], profits: [Percentages]) -> Bool {
   }
 }
 
+// Whether those of the candidates that are members have no owner outside the members.
+spec fn are_held_within(members: [Bool], candidates: [Int], profits: [Percentages]) -> Bool {
+  every at in candidates {
+    if members.get(at) == true and profits.get(at) is some(profit) {
+      held_by(members, profit.holdings) >= profit.whole
+    }
+  }
+}
+
 // Drops each of the candidates, in turn, if it has an owner outside the remaining companies, and
 // returns those that it dropped.
 fn sweep(edit remaining: List<Bool>, candidates: [Int], profits: [Percentages]) -> List<Int> {
   // A member of a closed set is never dropped, since the other members hold all of it.
   claim if covers_closed_sets(old remaining, profits) { covers_closed_sets(remaining, profits) }
-  claim if result.is_empty() {
-    every at in candidates {
-      if remaining[at] {
-        held_by(remaining, profits[at].holdings) >= profits[at].whole
-      }
-    }
-  }
+  claim if result.is_empty() { are_held_within(remaining, candidates, profits) }
 
   var dropped = List<Int>()
-  for company in candidates {
+  for done, company in candidates {
+    invariant if dropped.is_empty() { are_held_within(remaining, candidates[..done], profits) }
+
     if remaining[company] and has_owner_outside(remaining, profits[company]) {
       remaining[company] = false
       dropped.push(company)
@@ -126,6 +131,10 @@ pub type HolderOrder =
   | first_entitled  // where a class first gives it a right to profit
 
 fn sort_as_listed(edit profits: [Percentages], register: Register) {
+  claim if percentages.describe_profit(old profits, register) {
+    percentages.describe_profit(profits, register)
+  }
+
   for at, company in register.companies {
     var ranks = Map<Text, Int>()
     for class in company.classes {
@@ -139,6 +148,10 @@ fn sort_as_listed(edit profits: [Percentages], register: Register) {
 // Takes a register that has passed `Register.check`. This works straight from its share classes,
 // since asking Python about every period of a year would hold up the refusal.
 pub fn check_classes(register: Register, order: HolderOrder) {
+  claim any profits: [Percentages] {
+    percentages.describe_profit(profits, register) and fails == has_closed_set(profits)
+  }
+
   var profits = percentages.of_profit(register)
   if order == :first_listed { sort_as_listed(edit profits, register) }
   check(profits, register)

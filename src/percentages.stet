@@ -47,6 +47,12 @@ pub spec fn describe(rights: [Rights], register: Register) -> Bool {
   }
 }
 
+pub spec fn describe_profit(profits: [Percentages], register: Register) -> Bool {
+  profits.size == register.companies.size and every at, company in register.companies {
+    is_right(profits[at], register.companies, company, :profit)
+  }
+}
+
 // A register's companies, and the position of each by its name.
 type Directory { companies: [Company], positions: Map<Text, Size> }
   claim every name, at in @positions { at < @companies.size and @companies[at].name == name }
@@ -63,6 +69,7 @@ fn Directory.of(companies: [Company]) -> Directory {
 // it any.
 fn Directory.add_up(self, classes: [ShareClass], right: Right) -> Percentages {
   claim result.whole == classes.sum(class => class.issued * per_share(class, right))
+  claim every holding in result.holdings { holding.holder < @companies.size }
   claim every name: Text {
     given_to(result.holdings, @companies, name) == held_in(classes, right, name)
   }
@@ -98,6 +105,8 @@ fn Directory.add_up(self, classes: [ShareClass], right: Right) -> Percentages {
 
 // Each company's rights to profit. Takes a register that has passed `Register.check`.
 pub fn of_profit(register: Register) -> List<Percentages> {
+  claim describe_profit(result, register)
+
   directory = Directory.of(register.companies)
   register.companies.map(company => directory.add_up(company.classes, :profit))
 }
