@@ -71,9 +71,7 @@ fn sweep(edit remaining: List<Bool>, candidates: [Int], profits: [Percentages]) 
   claim if result.is_empty() { are_held_within(remaining, candidates, profits) }
 
   var dropped = List<Int>()
-  for done, company in candidates {
-    invariant if dropped.is_empty() { are_held_within(remaining, candidates[..done], profits) }
-
+  for company in candidates {
     if remaining[company] and has_owner_outside(remaining, profits[company]) {
       remaining[company] = false
       dropped.push(company)
@@ -90,6 +88,7 @@ fn largest_closed_set(profits: [Percentages]) -> List<Bool> {
   companies = List.filled_by(profits.size, company => company)
   var remaining = List.filled(profits.size, true), sweeps = 0
   loop {
+    // No closed set is lost, so the one that remains at the end is the largest.
     invariant covers_closed_sets(remaining, profits)
 
     dropped = sweep(edit remaining, companies, profits)

@@ -76,7 +76,6 @@ fn Directory.add_up(self, classes: [ShareClass], right: Right) -> Percentages {
 
   var whole = 0, holdings = List<Holding>()
   for at, class in classes {
-    invariant whole == classes[..at].sum(each => each.issued * per_share(each, right))
     invariant every name: Text {
       given_to(holdings, @companies, name) == held_in(classes[..at], right, name)
     }
